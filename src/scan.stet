@@ -1,0 +1,96 @@
+// One scan of a keyboard matrix, and what is wrong with it. Nothing here knows about other scans.
+
+// The place where a row crosses a column. Both count from 0 here, and from 1 wherever they're
+// shown.
+pub data Key { row: Size, column: Size }
+
+// One bit for each crossing, a row at a time.
+pub data Grid { rows: List<List<Bool>> }
+
+// The columns that answered as each row was driven. An idle scan has no pressed key.
+pub data Scan { pressed: Key?, bits: Grid }
+
+// One bit of a scan that is wrong.
+pub type Symptom =
+  | closed(at: Key)                     // It reads with nothing pressed.
+  | silent(pressed: Key)                // The pressed key doesn't read.
+  | row_echo(pressed: Key, at: Key)     // Another row reaches the pressed key's column.
+  | column_echo(pressed: Key, at: Key)  // The pressed key's row reaches another column.
+  | stray(pressed: Key, at: Key)        // It shares neither trace with the pressed key.
+
+pub fn Grid.has(self, key: Key) -> Bool {
+  key.row < @rows.size and key.column < @rows[key.row].size and @rows[key.row][key.column]
+}
+
+// Returns the crossings whose bits are set, a row at a time.
+pub fn Grid.keys(self) -> List<Key> {
+  claim every key: Key { result.has(key) == @has(key) }
+
+  var keys = List<Key>()
+  for row, bits in @rows {
+    invariant every key: Key { keys.has(key) == (@has(key) and key.row < row) }
+
+    for column, is_set in bits {
+      invariant every key: Key {
+        keys.has(key) == (@has(key) and (key.row < row or (key.row == row and key.column < column)))
+      }
+
+      if is_set { keys.push(Key { row, column }) }
+    }
+  }
+
+  keys
+}
+
+// The scan shows exactly the pressed key, or nothing when idle.
+pub spec fn Scan.is_right(self) -> Bool {
+  every key: Key { @bits.has(key) == (@pressed == key) }
+}
+
+pub spec fn Scan.shows(self, symptom: Symptom) -> Bool {
+  match symptom {
+    :closed(at) => @pressed is none and @bits.has(at)
+    :silent(key) => @pressed == key and not @bits.has(key)
+    :row_echo(key, at) =>
+      @pressed == key and @bits.has(at) and at.row != key.row and at.column == key.column
+    :column_echo(key, at) =>
+      @pressed == key and @bits.has(at) and at.row == key.row and at.column != key.column
+    :stray(key, at) =>
+      @pressed == key and @bits.has(at) and at.row != key.row and at.column != key.column
+  }
+}
+
+pub fn classify(scan: Scan) -> List<Symptom> uses nothing {
+  claim result.is_empty() == scan.is_right()
+  claim every symptom in result { scan.shows(symptom) }
+
+  read = scan.bits.keys()
+  pressed = scan.pressed else return read.map(at => Symptom.closed(at))
+  var symptoms = read.filter(at => at != pressed).map(at => extra_reading(pressed, at))
+  if not scan.bits.has(pressed) { symptoms.push(:silent(pressed)) }
+  symptoms
+}
+
+fn extra_reading(pressed: Key, at: Key) -> Symptom {
+  if at.column == pressed.column {
+    :row_echo(pressed, at)
+  } else if at.row == pressed.row {
+    :column_echo(pressed, at)
+  } else {
+    :stray(pressed, at)
+  }
+}
+
+// Reads one row, such as "0010".
+pub fn parse_bits(text: Str) -> List<Bool>? {
+  if not text.bytes.all(digit => digit is '0' | '1') { return none }
+  text.bytes.map(digit => digit == '1')
+}
+
+// Reads rows of equal length with slashes between them, such as "110/011".
+pub fn Grid.parse(text: Str) -> Grid? {
+  var rows = List<List<Bool>>()
+  for row in text.split('/') { rows.push(try parse_bits(row)) }
+  if rows.any(row => row.size != rows[0].size) { return none }
+  Grid { rows }
+}
