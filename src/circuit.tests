@@ -1,0 +1,73 @@
+// A simulated board with planted defects. It follows the current through the copper, and shares no
+// logic with the diagnosis.
+import ./scan { Grid, Key, Scan }
+
+pub type Defect =
+  | rows_touch(Size, Size)
+  | columns_touch(Size, Size)
+  | pads_touch(Key)
+  | row_broken(row: Size, first_column: Size)     // The keys from that column on are cut off.
+  | column_broken(column: Size, first_row: Size)  // The keys from that row on are cut off.
+  | pad_lifted(Key)
+
+pub data Circuit { layout: Grid, defects: List<Defect> }
+
+pub fn key(row: Size, column: Size) -> Key { Key { row, column } }
+
+pub fn grid(bits: Str) -> Grid { Grid.parse(bits) else panic("bad bits in a test") }
+
+pub fn Circuit.new(layout: Str, defects: [Defect]) -> Circuit {
+  Circuit { layout: grid(layout), defects }
+}
+
+// Returns the columns that go high when the row is driven. A diode at each key only lets current
+// from its row to its column.
+pub fn Circuit.drive(self, row: Size, pressed: Key?) -> List<Bool> {
+  var live_rows = Set.of([row]), live_columns = Set<Size>()
+
+  // Each pass takes the current across at least one more defect.
+  for _ in 0..=@defects.size {
+    for defect in @defects {
+      match defect {
+        :rows_touch(a, b) => spread(edit live_rows, a, b)
+        :columns_touch(a, b) => spread(edit live_columns, a, b)
+        :pads_touch(at) => if @conducts(at, live_rows) { live_columns.add(at.column) }
+        :row_broken(_, _) | :column_broken(_, _) | :pad_lifted(_) => {}
+      }
+    }
+
+    if pressed is some(at) and @conducts(at, live_rows) { live_columns.add(at.column) }
+    for defect in @defects {
+      if defect is :columns_touch(a, b) { spread(edit live_columns, a, b) }
+    }
+  }
+
+  List.filled_by(@layout.rows[row].size, column => live_columns.has(column))
+}
+
+fn spread(edit live: Set<Size>, a: Size, b: Size) {
+  if live.has(a) or live.has(b) { live.extend([a, b]) }
+}
+
+fn Circuit.conducts(self, at: Key, live_rows: Set<Size>) -> Bool {
+  live_rows.has(at.row) and not @is_cut_off(at)
+}
+
+pub fn Circuit.is_cut_off(self, at: Key) -> Bool {
+  @defects.any(defect => match defect {
+    :row_broken(row, first) => at.row == row and at.column >= first
+    :column_broken(column, first) => at.column == column and at.row >= first
+    :pad_lifted(lifted) => at == lifted
+    :rows_touch(_, _) | :columns_touch(_, _) | :pads_touch(_) => false
+  })
+}
+
+pub fn Circuit.scan(self, pressed: Key?) -> Scan {
+  rows = List.filled_by(@layout.rows.size, row => @drive(row, pressed))
+  Scan { pressed, bits: Grid { rows } }
+}
+
+// The idle scan, and then one for each key.
+pub fn Circuit.scans(self) -> List<Scan> {
+  [@scan(none)] + @layout.keys().map(pressed => @scan(pressed))
+}
