@@ -1,4 +1,5 @@
 // Works out a board's faults from the symptoms of all its scans.
+import ./opens { Open, find_opens }
 import ./scan { Grid, Key, Scan, Symptom, classify }
 import ./shorts { Bridge, Shorts }
 
@@ -6,7 +7,8 @@ pub type Fault =
   | row_short(rows: List<Size>)
   | column_short(columns: List<Size>)
   | stuck(suspects: List<Key>)  // At least one of these is closed. Shorts make them read alike.
-  | unexplained(at: Key)        // It reads when it shouldn't, and no other fault says why.
+  | open(Open)
+  | unexplained(at: Key)  // It reads when it shouldn't, and no other fault says why.
 
 // `layout` has a bit for each crossing that has a key.
 pub fn diagnose(layout: Grid, scans: [Scan]) -> List<Fault> uses nothing {
@@ -23,6 +25,7 @@ pub fn diagnose(layout: Grid, scans: [Scan]) -> List<Fault> uses nothing {
   var faults = wiring.rows.groups.map(rows => Fault.row_short(rows))
   faults.append(wiring.columns.groups.map(columns => Fault.column_short(columns)))
   keys = layout.keys()
+  faults.append(find_opens(keys, symptoms.filter_map(silent_at)).map(open => Fault.open(open)))
   for symptom in fresh {
     match symptom {
       :closed(at) => {
@@ -49,6 +52,10 @@ fn Wiring.joins(self, a: Key, b: Key) -> Bool {
 
 fn closed_at(symptom: Symptom) -> Key? {
   if symptom is :closed(at) { at } else { none }
+}
+
+fn silent_at(symptom: Symptom) -> Key? {
+  if symptom is :silent(at) { at } else { none }
 }
 
 fn repeats_idle(symptom: Symptom, closed: Set<Key>) -> Bool {

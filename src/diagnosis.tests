@@ -50,3 +50,118 @@ test "one stray reading is a fault" {
   scans[1].bits = grid("10/01")
   expect diagnose(grid("11/11"), scans) == [:unexplained(key(1, 1))]
 }
+
+fn open_row(row: Size, first: Size = 0) -> Fault {
+  :open(:trace(:row(row), grid(full).keys().filter(at => at.row == row and at.column >= first)))
+}
+
+fn open_column(column: Size, first: Size = 0) -> Fault {
+  :open(
+    :trace(:column(column), grid(full).keys().filter(at => at.column == column and at.row >= first))
+  )
+}
+
+test "a trace that's broken anywhere is named, with the keys beyond the break" {
+  trace = each(0..4)
+  first = each(0..3)
+  expect faults_of([:row_broken(trace, first)]) == [open_row(trace, first)]
+  expect faults_of([:column_broken(trace, first)]) == [open_column(trace, first)]
+}
+
+test "one silent key is an open at that key" {
+  expect faults_of([each(Defect.pad_lifted(key(2, 4)), :row_broken(2, 4))])
+    == [:open(:key(key(2, 4)))]
+  expect faults_of([:pad_lifted(key(0, 0))], "1") == [:open(:key(key(0, 0)))]
+}
+
+test "an open row and an open column both name the key where they cross" {
+  expect faults_of([:row_broken(1, 0), :column_broken(3, 0)]) == [open_row(1), open_column(3)]
+}
+
+test "many open columns aren't blamed on the rows" {
+  expect faults_of(List.filled_by(5, column => Defect.column_broken(column, 0)), "111111/111111")
+      .map(fault => fault is :open(:trace(:column(_), _)))
+    == [true; 5]
+}
+
+test "all four kinds of fault are found on one board" {
+  expect faults_of([
+    :rows_touch(0, 1),
+    :columns_touch(0, 4),
+    :pads_touch(key(2, 2)),
+    :row_broken(3, 0),
+  ]) == [:row_short([0, 1]), :column_short([0, 4]), open_row(3), :stuck([key(2, 2)])]
+}
+
+test "a short that no scan can show is reported as the stuck switches that would read the same" {
+  columns: List<Defect> = [:columns_touch(1, 0), :columns_touch(3, 0)]
+  stuck: List<Defect> = [:pads_touch(key(0, 0)), :pads_touch(key(0, 2))]
+  shorted = Circuit("1111/1111/1111/1111", columns + stuck + [:rows_touch(0, 1)])
+  twin = Circuit(
+    "1111/1111/1111/1111",
+    columns + stuck + [:pads_touch(key(1, 0)), :pads_touch(key(1, 2))],
+  )
+  expect shorted.scans() == twin.scans()
+  expect diagnose(shorted.layout, shorted.scans()).all(fault => fault.is_planted(twin))
+}
+
+// The rest plants any mix of defects on a small board.
+type Line = Int where 0 <= it <= 3
+
+type Planted =
+  | rows(Line, Line)
+  | columns(Line, Line)
+  | pads(Line, Line)
+  | row_break(Line, Line)
+  | column_break(Line, Line)
+  | lifted(Line, Line)
+
+type Plan = List<Planted> where it.size <= 6
+
+fn plant(plan: Plan) -> Circuit {
+  Circuit("1111/1111/1111/1111", plan.filter_map(planted => match planted {
+    :rows(a, b) => if a == b { none } else { Defect.rows_touch(a, b) }
+    :columns(a, b) => if a == b { none } else { Defect.columns_touch(a, b) }
+    :pads(row, column) => Defect.pads_touch(key(row, column))
+    :row_break(row, first) => Defect.row_broken(row, first)
+    :column_break(column, first) => Defect.column_broken(column, first)
+    :lifted(row, column) => Defect.pad_lifted(key(row, column))
+  }))
+}
+
+// No press can show a short if every key on its traces is cut off, or reads when idle anyway.
+fn is_on_hidden_short(circuit: Circuit, at: Key) -> Bool {
+  idle = circuit.scan(none).bits
+  telling =
+    circuit.layout.keys().filter(other => not idle.has(other) and not circuit.is_cut_off(other))
+  circuit.defects.any(defect => match defect {
+    :rows_touch(a, b) => [a, b].has(at.row) and not telling.any(other => [a, b].has(other.row))
+    :columns_touch(a, b) =>
+      [a, b].has(at.column) and not telling.any(other => [a, b].has(other.column))
+    else => false
+  })
+}
+
+fn Fault.is_planted(self, circuit: Circuit) -> Bool {
+  defects = circuit.defects
+  match self {
+    :row_short(rows) => rows.all(row => defects.any(defect => {
+      defect is :rows_touch(a, b) and rows.has(a) and rows.has(b) and [a, b].has(row)
+    }))
+    :column_short(columns) => columns.all(column => defects.any(defect => {
+      defect is :columns_touch(a, b) and columns.has(a) and columns.has(b) and [a, b].has(column)
+    }))
+    :stuck(suspects) =>
+      suspects.any(at => defects.has(:pads_touch(at)) or is_on_hidden_short(circuit, at))
+    :open(:trace(_, silent)) => silent.all(at => circuit.is_cut_off(at))
+    :open(:key(at)) => circuit.is_cut_off(at)
+    :unexplained(_) => false
+  }
+}
+
+test "a board fails if anything was planted, and only for what was" (plan: Plan) {
+  circuit = plant(plan)
+  faults = diagnose(circuit.layout, circuit.scans())
+  expect faults.is_empty() == circuit.defects.is_empty()
+  for fault in faults { expect fault.is_planted(circuit) }
+}
