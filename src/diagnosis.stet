@@ -10,28 +10,98 @@ pub type Fault =
   | open(Open)
   | unexplained(at: Key)  // It reads when it shouldn't, and no other fault says why.
 
+// The symptoms show the fault at the rows, columns or keys that it names.
+spec fn is_backed(fault: Fault, symptoms: [Symptom]) -> Bool {
+  match fault {
+    :row_short(rows) => not rows.is_empty() and every row in rows {
+      any symptom in symptoms {
+        symptom is :row_echo(a, b) and (a.row == row or b.row == row)
+      }
+    }
+    :column_short(columns) => not columns.is_empty() and every column in columns {
+      any symptom in symptoms {
+        symptom is :column_echo(a, b) and (a.column == column or b.column == column)
+      }
+    }
+    :stuck(suspects) => any key in suspects { symptoms.has(:closed(key)) }
+    :open(:trace(trace, silent)) => not silent.is_empty()
+      and every key in silent { trace.holds(key) and symptoms.has(:silent(key)) }
+    :open(:key(key)) => symptoms.has(:silent(key))
+    :unexplained(at) => symptoms.has(:closed(at))
+      or any symptom in symptoms { symptom is :stray(_, key) and key == at }
+  }
+}
+
 // `layout` has a bit for each crossing that has a key.
 pub fn diagnose(layout: Grid, scans: [Scan]) -> List<Fault> uses nothing {
-  symptoms = scans.flat_map(classify)
-  closed = Set.of(symptoms.filter_map(closed_at))
+  claim result.is_empty() == every scan in scans { scan.is_right() }
+  claim every fault in result { is_backed(fault, distinct_symptoms(scans)) }
 
-  // What reads when idle reads in every scan, where it would look like a short to the pressed key.
-  fresh = symptoms.filter(symptom => not repeats_idle(symptom, closed))
-  wiring = Wiring {
-    rows: Shorts.of(fresh.filter_map(row_bridge)),
-    columns: Shorts.of(fresh.filter_map(column_bridge)),
+  symptoms = distinct_symptoms(scans)
+  wiring = Wiring { rows: row_shorts(symptoms), columns: column_shorts(symptoms) }
+  keys = layout.keys()
+  wiring.rows.groups.map(rows => Fault.row_short(rows))
+    + wiring.columns.groups.map(columns => Fault.column_short(columns))
+    + open_faults(keys, symptoms)
+    + extra_connections(keys, symptoms, wiring)
+}
+
+// What reads when idle reads in every scan, where it would look like a short to the pressed key. So
+// it only counts once.
+fn distinct_symptoms(scans: [Scan]) -> List<Symptom> {
+  claim result.is_empty() == every scan in scans { scan.is_right() }
+  claim every symptom in result {
+    any scan in scans { scan.shows(symptom) }
   }
 
-  var faults = wiring.rows.groups.map(rows => Fault.row_short(rows))
-  faults.append(wiring.columns.groups.map(columns => Fault.column_short(columns)))
-  keys = layout.keys()
-  faults.append(find_opens(keys, symptoms.filter_map(silent_at)).map(open => Fault.open(open)))
-  for symptom in fresh {
+  symptoms = scans.flat_map(classify)
+  closed = Set.of(symptoms.filter_map(closed_at))
+  symptoms.filter(symptom => not repeats_idle(symptom, closed))
+}
+
+fn row_shorts(symptoms: [Symptom]) -> Shorts {
+  claim result.groups.is_empty() == every symptom in symptoms { symptom is not :row_echo(_, _) }
+  claim every rows in result.groups { is_backed(:row_short(rows), symptoms) }
+
+  Shorts.of(symptoms.filter_map(row_bridge))
+}
+
+fn column_shorts(symptoms: [Symptom]) -> Shorts {
+  claim result.groups.is_empty() == every symptom in symptoms { symptom is not :column_echo(_, _) }
+  claim every columns in result.groups { is_backed(:column_short(columns), symptoms) }
+
+  Shorts.of(symptoms.filter_map(column_bridge))
+}
+
+fn open_faults(keys: [Key], symptoms: [Symptom]) -> List<Fault> {
+  claim result.is_empty() == every symptom in symptoms { symptom is not :silent(_) }
+  claim every fault in result { is_backed(fault, symptoms) }
+
+  find_opens(keys, symptoms.filter_map(silent_at)).map(open => Fault.open(open))
+}
+
+// Returns the stuck switches, and the readings that neither they nor the shorts explain.
+fn extra_connections(keys: [Key], symptoms: [Symptom], wiring: Wiring) -> List<Fault> {
+  claim if result.is_empty() {
+    every symptom in symptoms { is_short_or_open(symptom, wiring) }
+  }
+
+  claim every fault in result { is_backed(fault, symptoms) }
+
+  closed = Set.of(symptoms.filter_map(closed_at))
+  var faults = List<Fault>()
+  for done, symptom in symptoms {
+    invariant if faults.is_empty() {
+      every earlier in symptoms[..done] { is_short_or_open(earlier, wiring) }
+    }
+
+    invariant every fault in faults { is_backed(fault, symptoms) }
+
     match symptom {
       :closed(at) => {
         suspects = keys.filter(key => wiring.joins(key, at))
-        is_seen = suspects.any(key => closed.has(key))
-        _ = faults.push_unique(if is_seen { :stuck(suspects) } else { :unexplained(at) })
+        is_switch = suspects.any(key => closed.has(key))
+        _ = faults.push_unique(if is_switch { :stuck(suspects) } else { :unexplained(at) })
       }
       :stray(pressed, at) => if not wiring.joins(pressed, at) {
         _ = faults.push_unique(:unexplained(at))
@@ -41,6 +111,14 @@ pub fn diagnose(layout: Grid, scans: [Scan]) -> List<Fault> uses nothing {
   }
 
   faults
+}
+
+spec fn is_short_or_open(symptom: Symptom, wiring: Wiring) -> Bool {
+  match symptom {
+    :closed(_) => false
+    :stray(pressed, at) => wiring.joins(pressed, at)
+    :silent(_) | :row_echo(_, _) | :column_echo(_, _) => true
+  }
 }
 
 data Wiring { rows: Shorts, columns: Shorts }

@@ -14,10 +14,25 @@ pub fn Trace.holds(self, key: Key) -> Bool {
   }
 }
 
+pub spec fn Open.is_among(self, silent: [Key]) -> Bool {
+  match self {
+    :trace(trace, keys) => not keys.is_empty()
+      and every key in keys { trace.holds(key) and silent.has(key) }
+    :key(key) => silent.has(key)
+  }
+}
+
 // `keys` is every key of the board, and `silent` is those that didn't read when pressed.
 pub fn find_opens(keys: [Key], silent: [Key]) -> List<Open> {
+  claim result.is_empty() == silent.is_empty()
+  claim every open in result { open.is_among(silent) }
+
   var opens = List<Open>(), unexplained = copy silent
   while likeliest_break(keys, silent, unexplained) is some(trace) {
+    invariant every key in unexplained { silent.has(key) }
+    invariant every open in opens { open.is_among(silent) }
+    invariant if opens.is_empty() { unexplained == silent }
+
     opens.push(:trace(trace, silent.filter(key => trace.holds(key))))
     unexplained.retain(key => not trace.holds(key))
   }
@@ -28,17 +43,13 @@ pub fn find_opens(keys: [Key], silent: [Key]) -> List<Open> {
 // A trace that is wholly dead comes first. Otherwise four dead columns on a board of three rows
 // would be blamed on the rows, which have more silent keys each.
 fn likeliest_break(keys: [Key], silent: [Key], unexplained: [Key]) -> Trace? {
-  var counts = Map<Trace, Int>()
-  for key in unexplained {
-    counts.increment(:row(key.row))
-    counts.increment(:column(key.column))
+  claim if result is some(trace) {
+    any key in unexplained { trace.holds(key) }
   }
 
-  suspects = counts.entry_list().filter(entry => entry.value >= 2)
-  best = try suspects.max_by(entry => (is_dead(entry.key, keys, silent), entry.value))
-  best.key
+  traces = Set.of(unexplained.flat_map(key => [Trace.row(key.row), :column(key.column)])).keys()
+  suspects = traces.filter(trace => trace.count(unexplained) >= 2)
+  suspects.max_by(trace => (trace.count(silent) == trace.count(keys), trace.count(unexplained)))
 }
 
-fn is_dead(trace: Trace, keys: [Key], silent: [Key]) -> Bool {
-  silent.count(key => trace.holds(key)) == keys.count(key => trace.holds(key))
-}
+fn Trace.count(self, keys: [Key]) -> Int { keys.count(key => @holds(key)) }
