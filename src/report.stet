@@ -1,0 +1,50 @@
+// Words a board's report and its scans.
+import ./diagnosis { Fault }
+import ./opens { Trace }
+import ./scan { Key, Scan }
+
+// The verdict comes first, so that it's still there if the report is cut.
+pub fn report_text(serial: Str, faults: [Fault]) -> Text {
+  if faults.is_empty() { return "PASS {serial}\n" }
+  var text = "FAIL {serial}: {faults.size.with_noun("fault", "faults")}\n"
+  for fault in faults { text.add("  {describe(fault)}\n") }
+  text
+}
+
+// One line for each scan, with the crossings that read.
+pub fn scans_text(scans: [Scan]) -> Text {
+  var text = ""
+  for scan in scans {
+    title = if scan.pressed is some(key) { "press {key_name(key)}" } else { "idle" }
+    read = scan.bits.keys()
+    text.add("{title}: {if read.is_empty() { "nothing" } else { key_names(read) }}\n")
+  }
+
+  text
+}
+
+fn describe(fault: Fault) -> Text {
+  match fault {
+    :row_short(rows) => "row short: rows {numbers(rows)} are joined"
+    :column_short(columns) => "column short: columns {numbers(columns)} are joined"
+    :stuck([key]) => "stuck switch: {key_name(key)} is closed with nothing pressed"
+    :stuck(keys) =>
+      "stuck switch: at least one of {key_names(keys)}, which a short makes read alike"
+    :open(:trace(trace, keys)) => "open trace: {trace_name(trace)} doesn't reach {key_names(keys)}"
+    :open(:key(key)) => "open trace: {key_name(key)} doesn't read when pressed"
+    :unexplained(at) => "unexplained: {trace_name(:row(at.row))} reached {trace_name(:column(at.column))} when it shouldn't"
+  }
+}
+
+fn trace_name(trace: Trace) -> Text {
+  match trace {
+    :row(row) => "row {row + 1}"
+    :column(column) => "column {column + 1}"
+  }
+}
+
+fn numbers(traces: [Size]) -> Text { traces.map(trace => "{trace + 1}").join(", ") }
+
+fn key_name(key: Key) -> Text { "R{key.row + 1}C{key.column + 1}" }
+
+fn key_names(keys: [Key]) -> Text { keys.map(key_name).join(" ") }

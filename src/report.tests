@@ -1,0 +1,34 @@
+import ./circuit { Circuit, key }
+
+expect report_text("KB-1", []) == "PASS KB-1\n"
+
+test "each kind of fault has its own line, with rows and columns counted from 1" {
+  faults: [Fault] = [
+    :row_short([0, 2]),
+    :column_short([1, 2, 11]),
+    :open(:trace(:row(3), [key(3, 4), key(3, 5)])),
+    :open(:trace(:column(6), [key(0, 6), key(1, 6)])),
+    :open(:key(key(1, 0))),
+    :stuck([key(1, 3)]),
+    :stuck([key(0, 4), key(2, 4)]),
+    :unexplained(key(4, 7)),
+  ]
+
+  expect report_text("KB-2", faults).lines() == [
+    "FAIL KB-2: 8 faults",
+    "  row short: rows 1, 3 are joined",
+    "  column short: columns 2, 3, 12 are joined",
+    "  open trace: row 4 doesn't reach R4C5 R4C6",
+    "  open trace: column 7 doesn't reach R1C7 R2C7",
+    "  open trace: R2C1 doesn't read when pressed",
+    "  stuck switch: R2C4 is closed with nothing pressed",
+    "  stuck switch: at least one of R1C5 R3C5, which a short makes read alike",
+    "  unexplained: row 5 reached column 8 when it shouldn't",
+  ]
+}
+
+test "each scan is a line of the crossings that read" {
+  circuit = Circuit("11/10", [:rows_touch(0, 1), :pad_lifted(key(1, 0))])
+  expect scans_text(circuit.scans())
+    == "idle: nothing\npress R1C1: R1C1 R2C1\npress R1C2: R1C2 R2C2\npress R2C1: nothing\n"
+}
