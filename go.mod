@@ -1,0 +1,3 @@
+module matrix-short-finder
+
+go 1.22

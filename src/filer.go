@@ -1,0 +1,205 @@
+// The Go side of filer.stet. It files each test of a board as SERIAL/N/scans.txt and
+// SERIAL/N/report.txt, where N counts that board's tests from 1.
+package main
+
+import (
+	"context"
+	"errors"
+	"fmt"
+	"io/fs"
+	"net/url"
+	"os"
+	"path/filepath"
+	"strconv"
+	"strings"
+	"syscall"
+)
+
+// A test is written here, and then renamed into place whole. No serial's folder starts with a dot.
+const incomingName = ".incoming"
+
+// Small files and folders take far more of a disk than their bytes, so space is counted in blocks.
+const blockBytes = 4096
+
+// Filer holds the reports folder for a shift.
+type Filer struct {
+	folder         string
+	lock           *os.File
+	maxFileBytes   int
+	maxFolderBytes int
+	usedBytes      int
+}
+
+// FilerOpen locks the folder, since a second filer would make the count of its space wrong.
+func FilerOpen(folder string, maxFileBytes Int, maxFolderBytes Int) (*Filer, error) {
+	lock, err := os.Open(folder)
+	if err != nil {
+		return nil, err
+	}
+	f := &Filer{folder: folder, lock: lock, maxFileBytes: maxFileBytes, maxFolderBytes: maxFolderBytes}
+	if err := f.takeOver(); err != nil {
+		return nil, errors.Join(err, f.Close())
+	}
+	return f, nil
+}
+
+func (f *Filer) takeOver() error {
+	err := syscall.Flock(int(f.lock.Fd()), syscall.LOCK_EX|syscall.LOCK_NB)
+	if errors.Is(err, syscall.EWOULDBLOCK) {
+		return errors.New("another shift is filing there")
+	}
+	if err != nil {
+		return err
+	}
+	// A shift that was killed may have left half a test.
+	if err := os.RemoveAll(filepath.Join(f.folder, incomingName)); err != nil {
+		return err
+	}
+	return f.measure()
+}
+
+// Close unlocks the folder. Everything that was filed is already on the disk.
+func (f *Filer) Close() error {
+	return f.lock.Close()
+}
+
+// File files one test of a board, and returns its folder within the reports folder.
+func (f *Filer) File(_ context.Context, serial string, scans string, report string) (string, error) {
+	if serial == "" {
+		return "", errors.New("the serial number is empty")
+	}
+	if size := max(len(scans), len(report)); size > f.maxFileBytes {
+		return "", fmt.Errorf("a file of %d bytes is over the limit of %d", size, f.maxFileBytes)
+	}
+
+	name := folderName(serial)
+	boardFolder := filepath.Join(f.folder, name)
+	needed := blockBytes + spaceFor(len(scans)) + spaceFor(len(report))
+	earlier, err := os.ReadDir(boardFolder)
+	if errors.Is(err, fs.ErrNotExist) {
+		needed += blockBytes
+	} else if err != nil {
+		return "", err
+	}
+	if err := f.reserve(needed); err != nil {
+		return "", err
+	}
+
+	number := strconv.Itoa(lastNumber(earlier) + 1)
+	incoming := filepath.Join(f.folder, incomingName)
+	err = writeTest(incoming, scans, report)
+	if err == nil {
+		err = f.moveIntoPlace(incoming, boardFolder, number)
+	}
+	if err != nil {
+		return "", errors.Join(err, os.RemoveAll(incoming))
+	}
+	return name + "/" + number, nil
+}
+
+// folderName escapes a serial number, so that each has its own folder directly inside the reports
+// folder.
+func folderName(serial string) string {
+	name := url.PathEscape(serial)
+	if rest, isHidden := strings.CutPrefix(name, "."); isHidden {
+		return "%2E" + rest
+	}
+	return name
+}
+
+func lastNumber(tests []fs.DirEntry) int {
+	last := 0
+	for _, test := range tests {
+		if number, err := strconv.Atoi(test.Name()); err == nil {
+			last = max(last, number)
+		}
+	}
+	return last
+}
+
+func spaceFor(size int) int {
+	return (size + blockBytes - 1) / blockBytes * blockBytes
+}
+
+func (f *Filer) reserve(needed int) error {
+	// Someone may have moved old reports away since the last count.
+	if needed > f.maxFolderBytes-f.usedBytes {
+		if err := f.measure(); err != nil {
+			return err
+		}
+	}
+	if needed > f.maxFolderBytes-f.usedBytes {
+		return fmt.Errorf("the reports folder is full: %d of its %d bytes are used, and this board needs %d",
+			f.usedBytes, f.maxFolderBytes, needed)
+	}
+	f.usedBytes += needed
+	return nil
+}
+
+// measure counts the space that everything in the folder takes.
+func (f *Filer) measure() error {
+	used := 0
+	err := fs.WalkDir(os.DirFS(f.folder), ".", func(path string, entry fs.DirEntry, err error) error {
+		var info fs.FileInfo
+		if err == nil {
+			info, err = entry.Info()
+		}
+		switch {
+		case path == ".":
+			return err
+		case errors.Is(err, fs.ErrNotExist): // It was moved away during the count.
+		case err != nil:
+			return err
+		case info.IsDir():
+			used += blockBytes
+		default:
+			used += spaceFor(int(info.Size()))
+		}
+		return nil
+	})
+	if err == nil {
+		f.usedBytes = used
+	}
+	return err
+}
+
+func writeTest(folder string, scans string, report string) error {
+	if err := os.Mkdir(folder, 0o777); err != nil {
+		return err
+	}
+	if err := writeFile(filepath.Join(folder, "scans.txt"), scans); err != nil {
+		return err
+	}
+	if err := writeFile(filepath.Join(folder, "report.txt"), report); err != nil {
+		return err
+	}
+	return syncFolder(folder)
+}
+
+// moveIntoPlace can't overwrite an earlier test, since a rename never replaces a folder with files.
+func (f *Filer) moveIntoPlace(incoming string, boardFolder string, number string) error {
+	if err := os.MkdirAll(boardFolder, 0o777); err != nil {
+		return err
+	}
+	if err := os.Rename(incoming, filepath.Join(boardFolder, number)); err != nil {
+		return err
+	}
+	return errors.Join(syncFolder(boardFolder), syncFolder(f.folder))
+}
+
+func writeFile(path string, text string) error {
+	file, err := os.OpenFile(path, os.O_WRONLY|os.O_CREATE|os.O_EXCL, 0o666)
+	if err != nil {
+		return err
+	}
+	_, err = file.WriteString(text)
+	return errors.Join(err, file.Sync(), file.Close())
+}
+
+func syncFolder(path string) error {
+	folder, err := os.Open(path)
+	if err != nil {
+		return err
+	}
+	return errors.Join(folder.Sync(), folder.Close())
+}
