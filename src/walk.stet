@@ -1,0 +1,67 @@
+// The walking-ones test: scans a board idle, and then with each key pressed.
+import ./fixture { Fixture, FixtureError, no_answer }
+import ./scan { Grid, Key, Scan }
+
+pub fn walk(layout: Grid) -> List<Scan> uses Fixture {
+  claim if succeeds {
+    any scan in result { scan.pressed is none }
+  }
+
+  claim if succeeds {
+    every key: Key {
+      if layout.has(key) {
+        any scan in result { scan.pressed == key }
+      }
+    }
+  }
+
+  var scans: List<Scan> = [take_scan(layout, none)]
+  keys = layout.keys()
+  for done, key in keys {
+    invariant scans.size == done + 1 and scans[0].pressed is none
+    invariant every at in 0..done { scans[at + 1].pressed == keys[at] }
+
+    scans.push(take_scan(layout, key))
+  }
+
+  // The robot has to be clear of the board before that's released.
+  hold(none)
+  scans
+}
+
+fn take_scan(layout: Grid, pressed: Key?) -> Scan {
+  claim if succeeds { result.pressed == pressed }
+
+  hold(pressed)
+  var rows = List<List<Bool>>()
+  for row, crossings in layout.rows {
+    bits = drive(row)
+
+    // A column that wasn't read could hide a short.
+    if bits.size != crossings.size {
+      fail FixtureError {
+        reason: "it read {bits.size} columns of a board that has {crossings.size}",
+      }
+    }
+
+    rows.push(bits)
+  }
+
+  Scan { pressed, bits: Grid { rows } }
+}
+
+fn hold(key: Key?) {
+  match Fixture.hold(key) {
+    :done => {}
+    :failed(e) => fail e
+    :timed_out | :canceled | :malformed | :cut_short(_) => fail no_answer()
+  }
+}
+
+fn drive(row: Size) -> List<Bool> {
+  match Fixture.drive(row) {
+    :read(bits) => bits
+    :failed(e) => fail e
+    :timed_out | :canceled | :malformed | :cut_short(_) => fail no_answer()
+  }
+}
