@@ -1,0 +1,73 @@
+// Runs a shift: tests each board, files its report, and only then lets it go.
+import ./diagnosis { diagnose }
+import ./filer { Filer }
+import ./fixture { Board, Fixture, Verdict, no_answer }
+import ./limit { FileLimit, fit }
+import ./report { report_text, scans_text }
+import ./walk { walk }
+
+pub data NotFiled { serial: Text, reason: Text }
+
+// Any failure ends the shift, since the board in the fixture can't be let go.
+pub fn run_shift(edit filer: Filer, limit: FileLimit) {
+  var passed = 0, reworked = 0
+  while next_board() is some(board) {
+    match test_board(board, edit filer, limit) {
+      :pass => passed += 1
+      :rework => reworked += 1
+    }
+  }
+
+  Console.print("shift over: {passed} passed, {reworked} sent to rework")
+}
+
+pub fn test_board(board: Board, edit filer: Filer, limit: FileLimit) -> Verdict {
+  // What's filed is this board's own report, and it fits the limit.
+  claim before Filer.file(_, serial, scans_file, report_file) {
+    serial == board.serial
+      and scans_file.size <= limit
+      and report_file.size <= limit
+      and last walk(board.layout) returned scans
+      and scans_file == fit(scans_text(scans), limit)
+      and report_file == fit(report_text(serial, diagnose(board.layout, scans)), limit)
+  }
+
+  claim before Fixture.release(serial, _) { last Filer.file(_, serial) returned :ok(_) }
+
+  // No bad board passes, and no good one goes to rework.
+  claim before Fixture.release(_, verdict) {
+    last walk(board.layout) returned scans
+      and (verdict == :pass) == every scan in scans { scan.is_right() }
+  }
+
+  claim if succeeds { Fixture.release(board.serial, result) returned :done }
+
+  scans = walk(board.layout)
+  faults = diagnose(board.layout, scans)
+  report = fit(report_text(board.serial, faults), limit)
+  place = match filer.file(board.serial, fit(scans_text(scans), limit), report) {
+    :ok(folder) => folder
+    :failed(e) => fail NotFiled { serial: board.serial, reason: e.message }
+    :timed_out | :canceled | :malformed => fail NotFiled {
+      serial: board.serial,
+      reason: "the filer didn't answer",
+    }
+  }
+
+  Console.print("{report}  filed in {place}")
+  verdict: Verdict = if faults.is_empty() { :pass } else { :rework }
+  match Fixture.release(board.serial, verdict) {
+    :done => verdict
+    :failed(e) => fail e
+    :timed_out | :canceled | :malformed | :cut_short(_) => fail no_answer()
+  }
+}
+
+fn next_board() -> Board? {
+  match Fixture.next_board() {
+    :clamped(board) => board
+    :shift_over => none
+    :failed(e) => fail e
+    :timed_out | :canceled | :malformed => fail no_answer()
+  }
+}

@@ -1,0 +1,79 @@
+// These tests run shifts on the simulated fixture, with the real Go filer.
+import glue
+import grants
+import system { FakeStdout }
+import ./circuit { Circuit, Defect, key }
+import ./filer { Filing }
+import ./fixture { FixtureError }
+import ./simulated_fixture { SimulatedFixture }
+
+fn three_boards() -> List<Circuit> {
+  [
+    Circuit("11/11", []),
+    Circuit("111/111/101", [:rows_touch(0, 1), :pads_touch(key(2, 2))]),
+    Circuit("111", []),
+  ]
+}
+
+with Fixture = SimulatedFixture { circuits: three_boards() }, Stdout, Console = FakeStdout.new()
+
+fn shift(max_folder_bytes: Int = 1 << 20) {
+  var filer = Filer.open(grants.writable("reports"), 512, max_folder_bytes)
+  run_shift(edit filer, 512)
+}
+
+test "each board's report is filed before it's released" {
+  shift()
+  expect before Fixture.release(board, _) { Filer.file(serial: board) returned :ok(_) }
+  expect Fixture.released == [:pass, :rework, :pass]
+  expect Stdout.out.lines() == [
+    "PASS KB-1",
+    "  filed in KB-1/1",
+    "FAIL KB-2: 2 faults",
+    "  row short: rows 1, 2 are joined",
+    "  stuck switch: R3C3 is closed with nothing pressed",
+    "  filed in KB-2/1",
+    "PASS KB-3",
+    "  filed in KB-3/1",
+    "shift over: 2 passed, 1 sent to rework",
+  ]
+}
+
+test "a board whose report may not have been filed stays in the fixture" {
+  Filer.file.answer_next(
+    each(:failed(glue.LibraryError { message: "no space" }), :canceled, :malformed)
+  )
+  expect shift() fails NotFiled { serial: "KB-1", .. }
+  expect Fixture.release never called
+  expect Stdout.out == ""
+}
+
+test "a full folder stops the shift at the first board that doesn't fit" {
+  expect shift(max_folder_bytes: 5 * 4096) fails NotFiled { serial: "KB-2", .. }
+  expect Fixture.released == [:pass]
+}
+
+test "a fixture that fails during a test gives no verdict" {
+  Fixture.drive.answer_next(each(:failed(FixtureError { reason: "jammed" }), :timed_out))
+  expect shift() fails FixtureError { .. }
+  expect Filer.file never called and Fixture.release never called
+}
+
+test "a release that isn't confirmed ends the shift" {
+  Fixture.release.answer_next(each(:failed(FixtureError { reason: "jammed" }), :timed_out))
+  expect shift() fails FixtureError { .. }
+  expect Fixture.next_board.calls.size == 1
+}
+
+test "a badly shorted board's files are cut, say so, and keep the verdict" {
+  stuck = List.filled_by(12, at => Defect.pads_touch(key(at / 4, at % 4)))
+  Fixture.circuits = [Circuit("1111/1111/1111", stuck)]
+  shift()
+  filed = Filer.file.calls[0].args
+  expect filed.report.starts_with("FAIL KB-1: 12 faults\n")
+  for text in [filed.report, filed.scans] {
+    expect text.size <= 512 and text.ends_with("didn't fit within the size limit]\n")
+  }
+
+  expect Fixture.released == [:rework]
+}
