@@ -1,0 +1,68 @@
+// These tests run the real main on a simulated network, and play the fixture's side line by line.
+import server/scenarios { HostProcess, listen_at, run_command, start_command, write, close }
+
+fn with_shift(scene: fn(HostProcess)) {
+  scenarios.run(main, autostart: false, () => {
+    listen_at("fixture", 7000)
+    process = start_command("--fixture 127.0.0.1:7000 --reports reports")
+    expect answer("") == "NEXT\n"
+    scene(process)
+  })
+}
+
+// Sends a reply, and returns the next request.
+fn answer(reply: Str) -> Text { write("fixture", reply, 1s)[0].body }
+
+test "a board is tested and released in the fixture's own words" with scenarios {
+  (reading, verdict) = each(("01", "PASS"), ("11", "REWORK"))
+  with_shift(process => {
+    expect answer("BOARD KB-1 01\n") == "LIFT\n"
+    expect answer("OK\n") == "DRIVE 1\n"
+    expect answer("00\r\n") == "PRESS 1 2\n"
+    expect answer("OK\n") == "DRIVE 1\n"
+    expect answer("{reading}\n") == "LIFT\n"
+    expect answer("OK\n") == "RELEASE KB-1 {verdict}\n"
+    expect answer("OK\n") == "NEXT\n"
+    _ = answer("END\n")
+    expect process.wait_for_exit(1s) == 0
+  })
+}
+
+fn expect_stop(process: HostProcess, message: Str) {
+  expect process.wait_for_exit(1m) == 1
+  expect process.stderr() == "matrix-short-finder: the fixture failed: {message}\n"
+  expect process.stdout() == ""
+}
+
+test "a reply that isn't expected stops the shift, and is shown" with scenarios {
+  with_shift(process => {
+    expect answer("BOARD KB-1 01\n") == "LIFT\n"
+    expect answer("ERROR robot jammed\n") == ""
+    expect_stop(process, `it answered LIFT with "ERROR robot jammed"`)
+  })
+}
+
+test "a fixture that hangs up hasn't ended the shift" with scenarios {
+  with_shift(process => {
+    close("fixture")
+    expect_stop(process, "it hung up at NEXT")
+  })
+}
+
+test "the next board can take hours, but a move can't" with scenarios {
+  with_shift(process => {
+    expect process.wait_for_exit(3h) is none
+    expect answer("BOARD KB-1 01\n") == "LIFT\n"
+    expect_stop(process, "it didn't answer")
+  })
+}
+
+test "a fixture that can't be reached, and a limit that's too small" with scenarios {
+  scenarios.run(main, autostart: false, () => {
+    arguments = "--fixture 127.0.0.1:7000 --reports reports"
+    unreached = run_command(arguments)
+    expect unreached.exit_code == 1 and unreached.stderr.contains("can't reach the fixture")
+    too_small = run_command("{arguments} --max-file-bytes 511")
+    expect too_small.exit_code == 2 and too_small.stderr.contains("must be at least 512")
+  })
+}
