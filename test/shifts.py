@@ -1,0 +1,105 @@
+#!/usr/bin/env python3
+"""Runs the built program, $PROGRAM, against the simulated fixture, and looks at the real files."""
+import os
+import subprocess
+import unittest
+from pathlib import Path
+
+from fixture import SAMPLES, Board, listen, serve
+
+PORT = int(os.environ["PORT"])
+CUT_NOTICE = "[CUT: the rest didn't fit within the size limit]\n"
+
+
+class Shifts(unittest.TestCase):
+    def setUp(self):
+        self.reports = Path(self._testMethodName)
+        self.command = [os.environ["PROGRAM"], "--fixture", f"127.0.0.1:{PORT}"]
+        self.command += ["--reports", self.reports]
+        self.released = []
+
+    def shift(self, boards, *options, at_release=lambda: None):
+        """Returns the exit code and the errors. Each release is noted with the report on disk."""
+
+        def on_release(serial, verdict):
+            latest = max((self.reports / serial).iterdir(), key=lambda test: int(test.name))
+            self.released.append((verdict, (latest / "report.txt").read_text()))
+            at_release()
+
+        with listen(PORT) as listener, subprocess.Popen(
+            [*self.command, *options], stdout=subprocess.DEVNULL, stderr=subprocess.PIPE, text=True
+        ) as program:
+            serve(listener, boards, on_release)
+            errors = program.communicate(timeout=60)[1]
+        return program.returncode, errors
+
+    def test_each_report_is_on_disk_when_its_board_is_released(self):
+        self.assertEqual(self.shift(SAMPLES), (0, ""))
+        self.assertEqual(self.released, [
+            ("PASS", "PASS KB-1001\n"),
+            ("REWORK", "FAIL KB-1002: 2 faults\n"
+                       "  row short: rows 2, 3 are joined\n"
+                       "  stuck switch: R5C7 is closed with nothing pressed\n"),
+            ("REWORK", "FAIL KB-1003: 2 faults\n"
+                       "  column short: columns 4, 5 are joined\n"
+                       "  open trace: row 1 doesn't reach R1C12 R1C13 R1C14\n"),
+        ])
+
+    def test_a_retest_keeps_the_first_and_clears_what_a_crash_left(self):
+        self.assertEqual(self.shift([Board("KB-1", "11", cut_off={(1, 2)})]), (0, ""))
+        (self.reports / ".incoming").mkdir()
+        (self.reports / ".incoming/scans.txt").write_text("idle: no")
+        self.assertEqual(self.shift([Board("KB-1", "11")]), (0, ""))
+        files = {
+            str(path.relative_to(self.reports)): path.read_text()
+            for path in self.reports.rglob("*.txt")
+        }
+        self.assertEqual(files, {
+            "KB-1/1/report.txt":
+                "FAIL KB-1: 1 fault\n  open trace: R1C2 doesn't read when pressed\n",
+            "KB-1/1/scans.txt": "idle: nothing\npress R1C1: R1C1\npress R1C2: nothing\n",
+            "KB-1/2/report.txt": "PASS KB-1\n",
+            "KB-1/2/scans.txt": "idle: nothing\npress R1C1: R1C1\npress R1C2: R1C2\n",
+        })
+
+    def test_huge_ruined_boards_are_cut_to_the_limit(self):
+        lines, layout = set(range(1, 33)), "/".join(["1" * 32] * 32)
+        diagonal = {(line, line) for line in lines}
+        boards = [
+            Board("SHORTED", layout, joined_rows=lines, joined_columns=lines),
+            Board("STUCK", layout, stuck=diagonal),
+        ]
+        self.assertEqual(self.shift(boards, "--max-file-bytes", "1000"), (0, ""))
+        numbers = ", ".join(map(str, sorted(lines)))
+        self.assertEqual(self.released[0][1], "FAIL SHORTED: 2 faults\n"
+                         f"  row short: rows {numbers} are joined\n"
+                         f"  column short: columns {numbers} are joined\n")
+        self.assertTrue(self.released[1][1].startswith("FAIL STUCK: 32 faults\n"))
+        for name in ["SHORTED/1/scans.txt", "STUCK/1/scans.txt", "STUCK/1/report.txt"]:
+            self.assertLessEqual((self.reports / name).stat().st_size, 1000)
+            self.assertTrue((self.reports / name).read_text().endswith(CUT_NOTICE))
+
+    def test_a_full_folder_keeps_the_board_in_the_fixture(self):
+        code, errors = self.shift(SAMPLES, "--max-folder-bytes", "40000")
+        self.assertEqual((code, len(self.released)), (1, 2))
+        self.assertIn("KB-1003 stays in the fixture", errors)
+        self.assertEqual(sorted(os.listdir(self.reports)), ["KB-1001", "KB-1002"])
+
+    def test_moving_reports_away_makes_room_during_a_shift(self):
+        def archive():
+            for board in list(self.reports.iterdir()):
+                board.rename(f"archived-{board.name}")
+
+        result = self.shift(SAMPLES, "--max-folder-bytes", "20000", at_release=archive)
+        self.assertEqual(result, (0, ""))
+
+    def test_a_second_shift_is_refused_the_folder(self):
+        def start_second():
+            second = subprocess.run(self.command, capture_output=True, text=True, timeout=60)
+            self.assertEqual(second.returncode, 1)
+            self.assertIn("another shift is filing there", second.stderr)
+
+        self.assertEqual(self.shift(SAMPLES[:1], at_release=start_second), (0, ""))
+
+
+unittest.main()
