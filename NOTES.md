@@ -3,7 +3,7 @@
 ## Open questions
 
 - **How does the real fixture talk?** The spec doesn't say, so the command uses a small line protocol
-  over TCP.
+  over TCP, which is in README.md. Only src/link.stet knows it.
 - **Is the size limit on each file, or on the folder?** The spec speaks of both, so there is one of
   each.
 - **Does every key have a diode?** The diagnosis assumes so. Without diodes, two stuck switches on
@@ -20,3 +20,23 @@
 4. No board leaves the fixture, released or for rework, until its report is filed.
 5. No filed report is larger than the limit, and one that has been cut says so.
 6. The reports folder never grows past its limit, and nothing that was filed is overwritten.
+
+## Other rules
+
+- There is one idle scan for each board, before the first press.
+- What reads when idle isn't also counted as a short. So a short is hidden if every key on its traces
+  reads when idle or is cut off. The board still fails, and the short shows after rework.
+- Traces that read as one are one fault, since a scan can't say which pairs of them really touch.
+- One scan is enough to name a short. A reading that comes and goes fails the board too.
+- A reading that no short or stuck switch accounts for is reported as "unexplained". That includes a
+  row that touches a column where there's no key.
+- Two or more silent keys on one trace are blamed on that trace, and a wholly dead trace is blamed
+  first. Any other silent key is an open at that key.
+- The fixture has 30 seconds for each request but `NEXT`. If it fails during a test, nothing is filed
+  for that board and it gets no verdict.
+- A serial number is one word of printable characters, and a board has at least one key. A character
+  that can't be in a folder's name is percent-encoded there.
+- The folder's space is counted in 4 KiB blocks, with one for each folder inside it. Nothing filed is
+  ever deleted to make room, but moving old reports away makes room at once. What others put there
+  during a shift may not be counted until the next.
+- Only one shift at a time can file in a folder. The folder is made if it's missing.
