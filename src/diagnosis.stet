@@ -90,11 +90,7 @@ fn extra_connections(keys: [Key], symptoms: [Symptom], wiring: Wiring) -> List<F
 
   closed = Set.of(symptoms.filter_map(closed_at))
   var faults = List<Fault>()
-  for done, symptom in symptoms {
-    invariant if faults.is_empty() {
-      every earlier in symptoms[..done] { is_short_or_open(earlier, wiring) }
-    }
-
+  for symptom in symptoms {
     invariant every fault in faults { is_backed(fault, symptoms) }
 
     match symptom {

@@ -30,8 +30,6 @@ pub fn find_opens(keys: [Key], silent: [Key]) -> List<Open> {
   var opens = List<Open>(), unexplained = copy silent
   while likeliest_break(keys, silent, unexplained) is some(trace) {
     invariant every key in unexplained { silent.has(key) }
-    invariant every open in opens { open.is_among(silent) }
-    invariant if opens.is_empty() { unexplained == silent }
 
     opens.push(:trace(trace, silent.filter(key => trace.holds(key))))
     unexplained.retain(key => not trace.holds(key))

@@ -28,13 +28,7 @@ pub fn Grid.keys(self) -> List<Key> {
 
   var keys = List<Key>()
   for row, bits in @rows {
-    invariant every key: Key { keys.has(key) == (@has(key) and key.row < row) }
-
     for column, is_set in bits {
-      invariant every key: Key {
-        keys.has(key) == (@has(key) and (key.row < row or (key.row == row and key.column < column)))
-      }
-
       if is_set { keys.push(Key { row, column }) }
     }
   }

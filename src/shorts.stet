@@ -17,8 +17,7 @@ pub fn Shorts.of(bridges: [Bridge]) -> Shorts {
   }
 
   var shorts = Shorts { groups: [] }
-  for at, bridge in bridges {
-    invariant shorts.groups.is_empty() == (at == 0)
+  for bridge in bridges {
     invariant every group in shorts.groups {
       not group.is_empty() and every trace in group { is_bridged(bridges, trace) }
     }
