@@ -22,14 +22,27 @@ pub spec fn Open.is_among(self, silent: [Key]) -> Bool {
   }
 }
 
+pub spec fn Open.names(self, key: Key) -> Bool {
+  match self {
+    :trace(_, keys) => keys.has(key)
+    :key(named) => named == key
+  }
+}
+
 // `keys` is every key of the board, and `silent` is those that didn't read when pressed.
 pub fn find_opens(keys: [Key], silent: [Key]) -> List<Open> {
   claim result.is_empty() == silent.is_empty()
   claim every open in result { open.is_among(silent) }
+  claim every key in silent {
+    any open in result { open.names(key) }
+  }
 
   var opens = List<Open>(), unexplained = copy silent
   while likeliest_break(keys, silent, unexplained) is some(trace) {
     invariant every key in unexplained { silent.has(key) }
+    invariant every key in silent {
+      unexplained.has(key) or any open in opens { open.names(key) }
+    }
 
     opens.push(:trace(trace, silent.filter(key => trace.holds(key))))
     unexplained.retain(key => not trace.holds(key))

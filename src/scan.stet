@@ -56,7 +56,7 @@ pub spec fn Scan.shows(self, symptom: Symptom) -> Bool {
 
 pub fn classify(scan: Scan) -> List<Symptom> uses nothing {
   claim result.is_empty() == scan.is_right()
-  claim every symptom in result { scan.shows(symptom) }
+  claim every symptom: Symptom { result.has(symptom) == scan.shows(symptom) }
 
   read = scan.bits.keys()
   pressed = scan.pressed else return read.map(at => Symptom.closed(at))

@@ -10,14 +10,31 @@ pub spec fn is_bridged(bridges: [Bridge], trace: Size) -> Bool {
   any bridge in bridges { bridge.from == trace or bridge.to == trace }
 }
 
+spec fn are_disjoint(groups: [List<Size>]) -> Bool {
+  every a in groups {
+    every b in groups {
+      a == b or every trace in a { not b.has(trace) }
+    }
+  }
+}
+
+pub spec fn Shorts.has_both(self, a: Size, b: Size) -> Bool {
+  any group in @groups { group.has(a) and group.has(b) }
+}
+
 pub fn Shorts.of(bridges: [Bridge]) -> Shorts {
   claim result.groups.is_empty() == bridges.is_empty()
   claim every group in result.groups {
     not group.is_empty() and every trace in group { is_bridged(bridges, trace) }
   }
 
+  claim every bridge in bridges { result.has_both(bridge.from, bridge.to) }
+  claim are_disjoint(result.groups)
+
   var shorts = Shorts { groups: [] }
-  for bridge in bridges {
+  for done, bridge in bridges {
+    invariant are_disjoint(shorts.groups)
+    invariant every earlier in bridges[..done] { shorts.has_both(earlier.from, earlier.to) }
     invariant every group in shorts.groups {
       not group.is_empty() and every trace in group { is_bridged(bridges, trace) }
     }
@@ -30,6 +47,13 @@ pub fn Shorts.of(bridges: [Bridge]) -> Shorts {
 }
 
 fn Shorts.add(edit self, bridge: Bridge) {
+  proved require are_disjoint(@groups)
+  claim are_disjoint(@groups)
+  claim @has_both(bridge.from, bridge.to)
+  claim every a: Size, b: Size {
+    if (old self).has_both(a, b) { @has_both(a, b) }
+  }
+
   if @groups.any(group => group.has(bridge.from) and group.has(bridge.to)) { return }
 
   var merged = @group_of(bridge.from) + @group_of(bridge.to)
