@@ -32,18 +32,113 @@ spec fn is_backed(fault: Fault, symptoms: [Symptom]) -> Bool {
   }
 }
 
+// The faults say why this crossing's bit is wrong in this scan. What reads when idle is accounted
+// for in the idle scan, and needn't be again.
+spec fn accounts_for(faults: [Fault], layout: Grid, scans: [Scan], scan: Scan, at: Key) -> Bool {
+  match scan.pressed {
+    none => names_closed(faults, layout, at)
+    some(pressed) => if pressed == at {
+      names_silent(faults, at)
+    } else {
+      reads_when_idle(scans, at) or names_join(faults, pressed, at)
+    }
+  }
+}
+
+spec fn reads_when_idle(scans: [Scan], at: Key) -> Bool {
+  any scan in scans { scan.pressed is none and scan.bits.has(at) }
+}
+
+// A key is itself a suspect. A crossing with no key may be put down to one that's shorted to it.
+spec fn names_closed(faults: [Fault], layout: Grid, at: Key) -> Bool {
+  if layout.has(at) {
+    any fault in faults { fault is :stuck(suspects) and suspects.has(at) }
+  } else {
+    faults.has(:unexplained(at)) or any fault in faults {
+      fault is :stuck(suspects) and any key in suspects { names_shorts_between(faults, key, at) }
+    }
+  }
+}
+
+spec fn names_silent(faults: [Fault], key: Key) -> Bool {
+  any fault in faults { fault is :open(open) and open.names(key) }
+}
+
+// A reading on the pressed key's own row or column is always put down to a short.
+spec fn names_join(faults: [Fault], pressed: Key, at: Key) -> Bool {
+  names_shorts_between(faults, pressed, at)
+    or (pressed.row != at.row and pressed.column != at.column and faults.has(:unexplained(at)))
+}
+
+spec fn names_shorts_between(faults: [Fault], a: Key, b: Key) -> Bool {
+  (a.row == b.row or any fault in faults {
+    fault is :row_short(rows) and rows.has(a.row) and rows.has(b.row)
+  })
+    and (a.column == b.column or any fault in faults {
+      fault is :column_short(columns) and columns.has(a.column) and columns.has(b.column)
+    })
+}
+
 // `layout` has a bit for each crossing that has a key.
 pub fn diagnose(layout: Grid, scans: [Scan]) -> List<Fault> uses nothing {
   claim result.is_empty() == every scan in scans { scan.is_right() }
   claim every fault in result { is_backed(fault, distinct_symptoms(scans)) }
 
+  // Rework is never left to mend only part of what the scans show.
+  claim every scan in scans {
+    every at: Key {
+      if scan.bits.has(at) != (scan.pressed == at) { accounts_for(result, layout, scans, scan, at) }
+    }
+  }
+
   symptoms = distinct_symptoms(scans)
   wiring = Wiring { rows: row_shorts(symptoms), columns: column_shorts(symptoms) }
   keys = layout.keys()
-  wiring.rows.groups.map(rows => Fault.row_short(rows))
+  faults = wiring.rows.groups.map(rows => Fault.row_short(rows))
     + wiring.columns.groups.map(columns => Fault.column_short(columns))
     + open_faults(keys, symptoms)
     + extra_connections(keys, symptoms, wiring)
+
+  // Each symptom reaches the faults, and each wrong bit is a symptom.
+  prove every rows in wiring.rows.groups { faults.has(:row_short(rows)) }
+  prove every columns in wiring.columns.groups { faults.has(:column_short(columns)) }
+  prove every a: Key, b: Key {
+    if wiring.joins(a, b) { names_shorts_between(faults, a, b) }
+  }
+
+  prove every symptom in symptoms { is_reported(symptom, faults, layout) }
+  prove every scan in scans {
+    every at: Key {
+      if scan.bits.has(at) != (scan.pressed == at) { accounts_for(faults, layout, scans, scan, at) }
+    }
+  } by {
+    prove scan.shows(symptom_at(scan, at))
+  }
+
+  faults
+}
+
+spec fn is_reported(symptom: Symptom, faults: [Fault], layout: Grid) -> Bool {
+  match symptom {
+    :closed(at) => names_closed(faults, layout, at)
+    :silent(key) => names_silent(faults, key)
+    :row_echo(pressed, at) | :column_echo(pressed, at) | :stray(pressed, at) =>
+      names_join(faults, pressed, at)
+  }
+}
+
+// The symptom that a scan shows if its bit at this crossing is wrong.
+spec fn symptom_at(scan: Scan, at: Key) -> Symptom {
+  pressed = scan.pressed else return :closed(at)
+  if pressed == at {
+    :silent(at)
+  } else if pressed.column == at.column {
+    :row_echo(pressed, at)
+  } else if pressed.row == at.row {
+    :column_echo(pressed, at)
+  } else {
+    :stray(pressed, at)
+  }
 }
 
 // What reads when idle reads in every scan, where it would look like a short to the pressed key. So
@@ -54,6 +149,16 @@ fn distinct_symptoms(scans: [Scan]) -> List<Symptom> {
     any scan in scans { scan.shows(symptom) }
   }
 
+  claim every scan in scans {
+    every symptom: Symptom {
+      if scan.shows(symptom) {
+        result.has(symptom)
+          or (symptom is :row_echo(_, at) | :column_echo(_, at) | :stray(_, at)
+            and reads_when_idle(scans, at))
+      }
+    }
+  }
+
   symptoms = scans.flat_map(classify)
   closed = Set.of(symptoms.filter_map(closed_at))
   symptoms.filter(symptom => not repeats_idle(symptom, closed))
@@ -62,6 +167,9 @@ fn distinct_symptoms(scans: [Scan]) -> List<Symptom> {
 fn row_shorts(symptoms: [Symptom]) -> Shorts {
   claim result.groups.is_empty() == every symptom in symptoms { symptom is not :row_echo(_, _) }
   claim every rows in result.groups { is_backed(:row_short(rows), symptoms) }
+  claim every symptom in symptoms {
+    if symptom is :row_echo(a, b) { result.has_both(a.row, b.row) }
+  }
 
   Shorts.of(symptoms.filter_map(row_bridge))
 }
@@ -69,6 +177,9 @@ fn row_shorts(symptoms: [Symptom]) -> Shorts {
 fn column_shorts(symptoms: [Symptom]) -> Shorts {
   claim result.groups.is_empty() == every symptom in symptoms { symptom is not :column_echo(_, _) }
   claim every columns in result.groups { is_backed(:column_short(columns), symptoms) }
+  claim every symptom in symptoms {
+    if symptom is :column_echo(a, b) { result.has_both(a.column, b.column) }
+  }
 
   Shorts.of(symptoms.filter_map(column_bridge))
 }
@@ -76,21 +187,22 @@ fn column_shorts(symptoms: [Symptom]) -> Shorts {
 fn open_faults(keys: [Key], symptoms: [Symptom]) -> List<Fault> {
   claim result.is_empty() == every symptom in symptoms { symptom is not :silent(_) }
   claim every fault in result { is_backed(fault, symptoms) }
+  claim every symptom in symptoms {
+    if symptom is :silent(key) { names_silent(result, key) }
+  }
 
   find_opens(keys, symptoms.filter_map(silent_at)).map(open => Fault.open(open))
 }
 
 // Returns the stuck switches, and the readings that neither they nor the shorts explain.
 fn extra_connections(keys: [Key], symptoms: [Symptom], wiring: Wiring) -> List<Fault> {
-  claim if result.is_empty() {
-    every symptom in symptoms { is_short_or_open(symptom, wiring) }
-  }
-
+  claim every symptom in symptoms { is_covered(symptom, result, keys, wiring) }
   claim every fault in result { is_backed(fault, symptoms) }
 
   closed = Set.of(symptoms.filter_map(closed_at))
   var faults = List<Fault>()
-  for symptom in symptoms {
+  for done, symptom in symptoms {
+    invariant every earlier in symptoms[..done] { is_covered(earlier, faults, keys, wiring) }
     invariant every fault in faults { is_backed(fault, symptoms) }
 
     match symptom {
@@ -109,10 +221,17 @@ fn extra_connections(keys: [Key], symptoms: [Symptom], wiring: Wiring) -> List<F
   faults
 }
 
-spec fn is_short_or_open(symptom: Symptom, wiring: Wiring) -> Bool {
+// These faults account for the symptom, unless that's left to the shorts or the opens.
+spec fn is_covered(symptom: Symptom, faults: [Fault], keys: [Key], wiring: Wiring) -> Bool {
   match symptom {
-    :closed(_) => false
-    :stray(pressed, at) => wiring.joins(pressed, at)
+    :closed(at) => if keys.has(at) {
+      any fault in faults { fault is :stuck(suspects) and suspects.has(at) }
+    } else {
+      faults.has(:unexplained(at)) or any fault in faults {
+        fault is :stuck(suspects) and any key in suspects { wiring.joins(key, at) }
+      }
+    }
+    :stray(pressed, at) => wiring.joins(pressed, at) or faults.has(:unexplained(at))
     :silent(_) | :row_echo(_, _) | :column_echo(_, _) => true
   }
 }

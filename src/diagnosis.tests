@@ -93,6 +93,16 @@ test "all four kinds of fault are found on one board" {
   ]) == [:row_short([0, 1]), :column_short([0, 4]), open_row(3), :stuck([key(2, 2)])]
 }
 
+test "a short of either kind hides no open and no stuck switch" {
+  (short, fault) = each(
+    (Defect.rows_touch(0, 1), Fault.row_short([0, 1])),
+    (Defect.columns_touch(0, 1), Fault.column_short([0, 1])),
+  )
+
+  expect faults_of([short, :row_broken(3, 0), :pad_lifted(key(0, 0)), :pads_touch(key(2, 2))])
+    == [fault, open_row(3), :open(:key(key(0, 0))), :stuck([key(2, 2)])]
+}
+
 test "a short that no scan can show is reported as the stuck switches that would read the same" {
   columns: List<Defect> = [:columns_touch(1, 0), :columns_touch(3, 0)]
   stuck: List<Defect> = [:pads_touch(key(0, 0)), :pads_touch(key(0, 2))]
