@@ -175,3 +175,73 @@ test "a board fails if anything was planted, and only for what was" (plan: Plan)
   expect faults.is_empty() == circuit.defects.is_empty()
   for fault in faults { expect fault.is_planted(circuit) }
 }
+
+type Gaps = List<(Line, Line)> where it.size <= 6
+
+// The sets of two or more traces that the planted shorts join, in order.
+fn nets(touches: [(Size, Size)]) -> List<List<Size>> {
+  var net_of: List<Size> = [0, 1, 2, 3]
+  for (a, b) in touches {
+    (kept, lost) = (min(net_of[a], net_of[b]), max(net_of[a], net_of[b]))
+    net_of = net_of.map(net => if net == lost { kept } else { net })
+  }
+
+  traces: List<Size> = [0, 1, 2, 3]
+  traces.map(net => traces.filter(trace => net_of[trace] == net)).filter(net => net.size >= 2)
+}
+
+fn share_a_net(nets: [List<Size>], a: Size, b: Size) -> Bool {
+  a == b or nets.any(net => net.has(a) and net.has(b))
+}
+
+// What's expected comes from the planted defects and the idle scan, and not from any symptom.
+test "every planted defect that a scan can show is named in full" (plan: Plan, gaps: Gaps) {
+  var circuit = plant(plan)
+  for (row, column) in gaps { circuit.layout.rows[row][column] = false }
+  faults = diagnose(circuit.layout, circuit.scans())
+
+  keys = circuit.layout.keys()
+  idle = circuit.scan(none).bits
+  telling = keys.filter(at => not idle.has(at) and not circuit.is_cut_off(at))
+  row_nets = nets(circuit.defects.filter_map(defect => {
+    if defect is :rows_touch(a, b) { (a, b) } else { none }
+  })).filter(net => telling.any(at => net.has(at.row)))
+
+  column_nets = nets(circuit.defects.filter_map(defect => {
+    if defect is :columns_touch(a, b) { (a, b) } else { none }
+  })).filter(net => telling.any(at => net.has(at.column)))
+
+  expect faults.filter(fault => fault is :row_short(_) | :column_short(_))
+    == row_nets.map(net => Fault.row_short(net)) + column_nets.map(net => Fault.column_short(net))
+
+  expect Set.of(faults.flat_map(silent_keys))
+    == Set.of(keys.filter(at => circuit.is_cut_off(at) and not idle.has(at)))
+
+  for stuck in keys {
+    if circuit.defects.has(:pads_touch(stuck)) and not circuit.is_cut_off(stuck) {
+      suspects = keys.filter(at => {
+        share_a_net(row_nets, at.row, stuck.row)
+          and share_a_net(column_nets, at.column, stuck.column)
+      })
+
+      expect faults.count(fault => fault == :stuck(suspects)) == 1
+    }
+  }
+}
+
+fn silent_keys(fault: Fault) -> List<Key> {
+  match fault {
+    :open(:trace(_, silent)) => silent
+    :open(:key(at)) => [at]
+    else => []
+  }
+}
+
+test "a trace is blamed for two or more silent keys, and never for one" (plan: Plan) {
+  circuit = plant(plan)
+  faults = diagnose(circuit.layout, circuit.scans())
+  expect faults.all(fault => fault is not :open(:trace(_, [_])))
+  lone = faults.filter(fault => fault is :open(:key(_))).flat_map(silent_keys)
+  expect Set.of(lone.map(at => at.row)).size == lone.size
+  expect Set.of(lone.map(at => at.column)).size == lone.size
+}
