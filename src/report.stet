@@ -5,22 +5,30 @@ import ./scan { Key, Scan }
 
 // The verdict comes first, so that it's still there if the report is cut.
 pub fn report_text(serial: Str, faults: [Fault]) -> Text {
+  claim result.starts_with(if faults.is_empty() { "PASS {serial}\n" } else { "FAIL {serial}: " })
+  claim every fault in faults { result.contains(fault_line(fault)) }
+
   if faults.is_empty() { return "PASS {serial}\n" }
   var text = "FAIL {serial}: {faults.size.with_noun("fault", "faults")}\n"
-  for fault in faults { text.add("  {describe(fault)}\n") }
+  for fault in faults { text.add(fault_line(fault)) }
   text
 }
 
+fn fault_line(fault: Fault) -> Text { "  {describe(fault)}\n" }
+
 // One line for each scan, with the crossings that read.
 pub fn scans_text(scans: [Scan]) -> Text {
-  var text = ""
-  for scan in scans {
-    title = if scan.pressed is some(key) { "press {key_name(key)}" } else { "idle" }
-    read = scan.bits.keys()
-    text.add("{title}: {if read.is_empty() { "nothing" } else { key_names(read) }}\n")
-  }
+  claim every scan in scans { result.contains(scan_line(scan)) }
 
+  var text = ""
+  for scan in scans { text.add(scan_line(scan)) }
   text
+}
+
+fn scan_line(scan: Scan) -> Text {
+  title = if scan.pressed is some(key) { "press {key_name(key)}" } else { "idle" }
+  read = scan.bits.keys()
+  "{title}: {if read.is_empty() { "nothing" } else { key_names(read) }}\n"
 }
 
 fn describe(fault: Fault) -> Text {

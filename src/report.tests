@@ -1,4 +1,4 @@
-import ./circuit { Circuit, key }
+import ./circuit { Circuit, grid, key }
 
 expect report_text("KB-1", []) == "PASS KB-1\n"
 
@@ -31,4 +31,28 @@ test "each scan is a line of the crossings that read" {
   circuit = Circuit("11/10", [:rows_touch(0, 1), :pad_lifted(key(1, 0))])
   expect scans_text(circuit.scans())
     == "idle: nothing\npress R1C1: R1C1 R2C1\npress R1C2: R1C2 R2C2\npress R2C1: nothing\n"
+}
+
+test "a fault on a large board names every one of its rows, columns or keys" {
+  traces: List<Size> = List.filled_by(40, at => at)
+  keys = traces.map(column => key(99, column))
+  listed = List.filled_by(40, at => "{at + 1}").join(", ")
+  named = List.filled_by(40, at => "R100C{at + 1}").join(" ")
+  faults: [Fault] = [
+    :row_short(traces),
+    :column_short(traces),
+    :open(:trace(:row(99), keys)),
+    :stuck(keys),
+  ]
+
+  expect report_text("KB-3", faults).lines() == [
+    "FAIL KB-3: 4 faults",
+    "  row short: rows {listed} are joined",
+    "  column short: columns {listed} are joined",
+    "  open trace: row 100 doesn't reach {named}",
+    "  stuck switch: at least one of {named}, which a short makes read alike",
+  ]
+
+  bits = grid(("0".repeat(40) + "/").repeat(99) + "1".repeat(40))
+  expect scans_text([Scan { pressed: none, bits }]) == "idle: {named}\n"
 }
