@@ -12,6 +12,13 @@ pub fn fit(text: Str, limit: FileLimit) -> Text {
   claim if text.size <= limit { result == text } else { result.ends_with(cut_notice) }
   claim result == text or text.starts_with(result.bytes[..result.size - cut_notice.size])
 
+  // The cut comes at the end of a line, and the next line wouldn't have fit.
+  claim if text.size > limit {
+    kept_size = result.size - cut_notice.size
+    (kept_size == 0 or text[kept_size - 1] == '\n')
+      and not text.bytes[kept_size..limit - cut_notice.size].has('\n')
+  }
+
   if text.size <= limit { return text }
   room = text.first_bytes(limit - cut_notice.size)
   kept = if room.bytes.find_last('\n') is some(line_end) { room[..line_end + 1] } else { "" }
