@@ -40,6 +40,9 @@ pub fn test_board(board: Board, edit filer: Filer, limit: FileLimit) -> Verdict 
       and (verdict == :pass) == every scan in scans { scan.is_right() }
   }
 
+  // The report and the verdict come from the same scans, and a board gets no second chance.
+  claim walk.walk.calls.size <= 1
+
   claim if succeeds { Fixture.release(board.serial, result) returned :done }
 
   scans = walk(board.layout)

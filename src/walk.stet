@@ -15,6 +15,17 @@ pub fn walk(layout: Grid) -> List<Scan> uses Fixture {
     }
   }
 
+  // No scan is made up, and none is thrown away, as a retry of a wrong one would.
+  claim if succeeds {
+    every scan in result { take_scan(layout, scan.pressed) returned scan }
+  }
+
+  claim if succeeds {
+    every take_scan(_, _) returned scan { result.has(scan) }
+  }
+
+  claim if succeeds { last Fixture.hold(held) returned :done and held is none }
+
   var scans: List<Scan> = [take_scan(layout, none)]
   keys = layout.keys()
   for done, key in keys {
@@ -31,6 +42,17 @@ pub fn walk(layout: Grid) -> List<Scan> uses Fixture {
 
 fn take_scan(layout: Grid, pressed: Key?) -> Scan {
   claim if succeeds { result.pressed == pressed }
+
+  // Each row is driven once, with just that key down, and the scan holds all that was read.
+  claim before Fixture.drive(row) {
+    row == Fixture.drive.calls.size and last Fixture.hold(held) returned :done and held == pressed
+  }
+
+  claim if succeeds {
+    result.bits.rows.size == layout.rows.size and every row, bits in result.bits.rows {
+      bits.size == layout.rows[row].size and Fixture.drive(row) returned :read(bits)
+    }
+  }
 
   hold(pressed)
   var rows = List<List<Bool>>()
