@@ -2,8 +2,8 @@
 
 const block = 4096
 
-fn open_filer(max_folder_bytes: Int = 1 << 20) -> Filer {
-  Filer.open(grants.writable("reports"), 512, max_folder_bytes)
+fn open_filer(max_folder_bytes: Int = 1 << 20, max_file_bytes: Int = 512) -> Filer {
+  Filer.open(grants.writable("reports"), max_file_bytes, max_folder_bytes)
 }
 
 test "a board that's tested again gets the next number, even in a later shift" {
@@ -48,6 +48,53 @@ test "the folder fills to its limit and no further, counting earlier shifts" {
 
   var later = open_filer(10 * block - 1)
   expect later.file("KB-1", "scans", "report") is :failed(e) and e.message.contains("is full")
+}
+
+test "a large file needs room for every block that it starts" {
+  (size, blocks) = each((1, 1), (4096, 1), (4097, 2), (8192, 2), (8193, 3), (65_536, 16))
+  (scans, report) = each(("x".repeat(size), ""), ("", "x".repeat(size)))
+  needed = (2 + blocks) * block
+  {
+    var filer = open_filer(needed - 1, 65_536)
+    expect filer.file("KB-1", scans, report) is :failed(e) and e.message.contains("is full")
+  }
+
+  // It fills the folder, both as this shift counts and as the next one does.
+  for is_first in [true, false] {
+    var filer = open_filer(needed + block - 1, 65_536)
+    if is_first { expect filer.file("KB-1", scans, report) == :ok("KB-1/1") }
+    expect filer.file("KB-1", "", "") is :failed(e) and e.message.contains("is full")
+  }
+
+  var roomier = open_filer(needed + block, 65_536)
+  expect roomier.file("KB-1", "", "") == :ok("KB-1/2")
+}
+
+type FileSize = Int where 0 <= it <= 20_000
+type FolderSize = Int where 0 <= it <= 150_000
+type BoardNumber = Int where 0 <= it <= 2
+data Filed { board: BoardNumber, scans_size: FileSize, report_size: FileSize }
+type Boards = List<Filed> where it.size <= 4
+type Shifts = List<(FolderSize, Boards)> where it.size <= 3
+
+test "a board is filed if, and only if, all of it fits, over several shifts" (shifts: Shifts) {
+  var used_blocks = 0, tests_of = [0; 3]
+  for (limit, boards) in shifts {
+    var filer = open_filer(limit, 20_000)
+    for filed in boards {
+      serial = "KB-{filed.board}"
+      folders = if tests_of[filed.board] == 0 { 2 } else { 1 }
+      blocks = folders + filed.scans_size.ceil_div(block) + filed.report_size.ceil_div(block)
+      answer = filer.file(serial, "x".repeat(filed.scans_size), "x".repeat(filed.report_size))
+      if (used_blocks + blocks) * block <= limit {
+        used_blocks += blocks
+        tests_of[filed.board] += 1
+        expect answer == :ok("{serial}/{tests_of[filed.board]}")
+      } else {
+        expect answer is :failed(e) and e.message.contains("is full")
+      }
+    }
+  }
 }
 
 test "two shifts can't file in one folder at once" {

@@ -1,5 +1,6 @@
 #!/usr/bin/env python3
 """Runs the built program, $PROGRAM, against the simulated fixture, and looks at the real files."""
+import math
 import os
 import subprocess
 import unittest
@@ -9,6 +10,20 @@ from fixture import SAMPLES, Board, listen, serve
 
 PORT = int(os.environ["PORT"])
 CUT_NOTICE = "[CUT: the rest didn't fit within the size limit]\n"
+BLOCK = 4096
+
+
+def shorted(serial, size):
+    """A square board whose rows are all joined, and so are its columns."""
+    lines = set(range(1, size + 1))
+    return Board(serial, "/".join(["1" * size] * size), joined_rows=lines, joined_columns=lines)
+
+
+def space_taken(folder):
+    return sum(
+        BLOCK if path.is_dir() else math.ceil(path.stat().st_size / BLOCK) * BLOCK
+        for path in folder.rglob("*")
+    )
 
 
 class Shifts(unittest.TestCase):
@@ -84,6 +99,25 @@ class Shifts(unittest.TestCase):
         self.assertEqual((code, len(self.released)), (1, 2))
         self.assertIn("KB-1003 stays in the fixture", errors)
         self.assertEqual(sorted(os.listdir(self.reports)), ["KB-1001", "KB-1002"])
+
+    def test_badly_shorted_boards_fill_the_folder_no_further_than_its_limit(self):
+        # Each takes 19 blocks: two folders, a report, and scans that are cut at the default 64 KiB.
+        boards = [shorted(f"KB-{number}", 12) for number in range(1, 5)]
+        for limit, filed in [(57 * BLOCK - 1, 2), (57 * BLOCK - 1, 2), (57 * BLOCK, 3)]:
+            waiting = boards[len(self.released):]
+            code, errors = self.shift(waiting, "--max-folder-bytes", str(limit))
+            self.assertEqual((code, len(self.released)), (1, filed))
+            self.assertIn("the reports folder is full", errors)
+            self.assertEqual(space_taken(self.reports), filed * 19 * BLOCK)
+
+    def test_the_default_limit_is_1_gib_and_counts_what_others_put_there(self):
+        (self.reports / "notes").mkdir(parents=True)
+        with open(self.reports / "notes/sparse", "wb") as other:
+            other.truncate(2**30 - 5 * BLOCK)
+        boards = [Board("KB-1", "1"), Board("KB-2", "1")]
+        code, errors = self.shift(boards)
+        self.assertEqual((code, len(self.released)), (1, 1))
+        self.assertIn(f"{2**30} of its {2**30} bytes are used", errors)
 
     def test_moving_reports_away_makes_room_during_a_shift(self):
         def archive():
