@@ -9,6 +9,7 @@ import (
 	"io/fs"
 	"net/url"
 	"os"
+	"os/signal"
 	"path/filepath"
 	"strconv"
 	"strings"
@@ -20,6 +21,11 @@ const incomingName = ".incoming"
 
 // Small files and folders take far more of a disk than their bytes, so space is counted in blocks.
 const blockBytes = 4096
+
+// A write past the system's limit on file size then fails like any other, and doesn't kill the filer.
+func init() {
+	signal.Ignore(syscall.SIGXFSZ)
+}
 
 // Filer holds the reports folder for a shift.
 type Filer struct {

@@ -2,6 +2,8 @@
 """Runs the built program, $PROGRAM, against the simulated fixture, and looks at the real files."""
 import math
 import os
+import resource
+import signal
 import subprocess
 import unittest
 from pathlib import Path
@@ -26,6 +28,12 @@ def space_taken(folder):
     )
 
 
+def descendants(pid):
+    for child in Path(f"/proc/{pid}/task/{pid}/children").read_text().split():
+        yield int(child)
+        yield from descendants(child)
+
+
 class Shifts(unittest.TestCase):
     def setUp(self):
         self.reports = Path(self._testMethodName)
@@ -44,9 +52,19 @@ class Shifts(unittest.TestCase):
         with listen(PORT) as listener, subprocess.Popen(
             [*self.command, *options], stdout=subprocess.DEVNULL, stderr=subprocess.PIPE, text=True
         ) as program:
+            self.pid = program.pid
             serve(listener, boards, on_release)
             errors = program.communicate(timeout=60)[1]
         return program.returncode, errors
+
+    def expect_held(self, board, sabotage, reason):
+        """Files one good board and calls sabotage. The next board must stay, and leave nothing."""
+        self.released.clear()
+        code, errors = self.shift([Board("GOOD", "1"), board], at_release=sabotage)
+        self.assertEqual((code, self.released), (1, [("PASS", "PASS GOOD\n")]))
+        self.assertIn(f"{board.serial} stays in the fixture", errors)
+        self.assertIn(reason, errors)
+        self.assertEqual([path.name for path in self.reports.iterdir() if path.is_dir()], ["GOOD"])
 
     def test_each_report_is_on_disk_when_its_board_is_released(self):
         self.assertEqual(self.shift(SAMPLES), (0, ""))
@@ -76,6 +94,14 @@ class Shifts(unittest.TestCase):
             "KB-1/2/report.txt": "PASS KB-1\n",
             "KB-1/2/scans.txt": "idle: nothing\npress R1C1: R1C1\npress R1C2: R1C2\n",
         })
+
+    def test_a_retest_overwrites_nothing_after_an_earlier_one_is_moved_away(self):
+        first, second = Board("KB-1", "1", cut_off={(1, 1)}), Board("KB-1", "1", stuck={(1, 1)})
+        self.assertEqual(self.shift([first, second]), (0, ""))
+        (self.reports / "KB-1/1").rename("archived-test")
+        self.assertEqual(self.shift([Board("KB-1", "1")]), (0, ""))
+        self.assertEqual(sorted(os.listdir(self.reports / "KB-1")), ["2", "3"])
+        self.assertIn("stuck switch", (self.reports / "KB-1/2/report.txt").read_text())
 
     def test_huge_ruined_boards_are_cut_to_the_limit(self):
         lines, layout = set(range(1, 33)), "/".join(["1" * 32] * 32)
@@ -127,9 +153,36 @@ class Shifts(unittest.TestCase):
         result = self.shift(SAMPLES, "--max-folder-bytes", "20000", at_release=archive)
         self.assertEqual(result, (0, ""))
 
-    def test_a_second_shift_is_refused_the_folder(self):
+    def test_a_write_that_fails_partway_keeps_the_board_in_the_fixture(self):
+        # The filer runs in a process below the command's, and couldn't start under this limit.
+        def limit_writes():
+            for pid in descendants(self.pid):
+                resource.prlimit(pid, resource.RLIMIT_FSIZE, (50, 50))
+
+        # Only the first board's scans are over 50 bytes, and only the second one's report.
+        self.expect_held(Board("KB-1", "111"), limit_writes, "scans.txt: file too large")
+        open_board = Board("KB-2", "1", cut_off={(1, 1)})
+        self.expect_held(open_board, limit_writes, "report.txt: file too large")
+
+    def test_a_filer_that_is_killed_keeps_the_board_in_the_fixture(self):
+        def kill_filer():
+            os.kill(list(descendants(self.pid))[-1], signal.SIGKILL)
+
+        code, _ = self.shift(SAMPLES, at_release=kill_filer)
+        self.assertEqual((code, self.released), (101, [("PASS", "PASS KB-1001\n")]))
+
+    def test_a_board_whose_folder_cannot_be_made_stays_in_the_fixture(self):
+        file, link = self.reports / "KB-1", self.reports / "KB-2"
+        self.expect_held(Board("KB-1", "1"), lambda: file.write_text("mine"), "not a directory")
+        self.expect_held(Board("KB-2", "1"), lambda: link.symlink_to("gone"), "file exists")
+        self.expect_held(Board("K" * 256, "1"), lambda: None, "file name too long")
+        self.assertEqual(file.read_text(), "mine")
+
+    def test_a_second_shift_is_refused_the_folder_and_touches_nothing(self):
         def start_second():
+            (self.reports / ".incoming").mkdir()  # The first could be halfway through a test.
             second = subprocess.run(self.command, capture_output=True, text=True, timeout=60)
+            self.assertTrue((self.reports / ".incoming").exists())
             self.assertEqual(second.returncode, 1)
             self.assertIn("another shift is filing there", second.stderr)
 
