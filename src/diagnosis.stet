@@ -1,7 +1,7 @@
 // Works out a board's faults from the symptoms of all its scans.
 import ./opens { Open, find_opens }
 import ./scan { Grid, Key, Scan, Symptom, classify }
-import ./shorts { Bridge, Shorts }
+import ./shorts { Bridge, Shorts, is_unsplit }
 
 pub type Fault =
   | row_short(rows: List<Size>)
@@ -13,22 +13,43 @@ pub type Fault =
 // The symptoms show the fault at the rows, columns or keys that it names.
 spec fn is_backed(fault: Fault, symptoms: [Symptom]) -> Bool {
   match fault {
-    :row_short(rows) => not rows.is_empty() and every row in rows {
-      any symptom in symptoms {
-        symptom is :row_echo(a, b) and (a.row == row or b.row == row)
+    :row_short(rows) => not rows.is_empty()
+      and every row in rows {
+        any symptom in symptoms {
+          symptom is :row_echo(a, b) and (a.row == row or b.row == row)
+        }
       }
-    }
-    :column_short(columns) => not columns.is_empty() and every column in columns {
-      any symptom in symptoms {
-        symptom is :column_echo(a, b) and (a.column == column or b.column == column)
+      and are_one_row_short(rows, symptoms)
+    :column_short(columns) => not columns.is_empty()
+      and every column in columns {
+        any symptom in symptoms {
+          symptom is :column_echo(a, b) and (a.column == column or b.column == column)
+        }
       }
-    }
+      and are_one_column_short(columns, symptoms)
     :stuck(suspects) => any key in suspects { symptoms.has(:closed(key)) }
     :open(:trace(trace, silent)) => not silent.is_empty()
       and every key in silent { trace.holds(key) and symptoms.has(:silent(key)) }
     :open(:key(key)) => symptoms.has(:silent(key))
     :unexplained(at) => symptoms.has(:closed(at))
       or any symptom in symptoms { symptom is :stray(_, key) and key == at }
+  }
+}
+
+// However these rows are split in two, an echo crosses the split. So they aren't separate shorts.
+spec fn are_one_row_short(rows: [Size], symptoms: [Symptom]) -> Bool {
+  every side: List<Size> {
+    is_unsplit(rows, side) or any symptom in symptoms {
+      symptom is :row_echo(a, b) and side.has(a.row) != side.has(b.row)
+    }
+  }
+}
+
+spec fn are_one_column_short(columns: [Size], symptoms: [Symptom]) -> Bool {
+  every side: List<Size> {
+    is_unsplit(columns, side) or any symptom in symptoms {
+      symptom is :column_echo(a, b) and side.has(a.column) != side.has(b.column)
+    }
   }
 }
 

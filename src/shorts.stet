@@ -10,6 +10,13 @@ pub spec fn is_bridged(bridges: [Bridge], trace: Size) -> Bool {
   any bridge in bridges { bridge.from == trace or bridge.to == trace }
 }
 
+// The group is wholly on this side, or wholly off it.
+pub spec fn is_unsplit(group: [Size], side: [Size]) -> Bool {
+  every a in group {
+    every b in group { side.has(a) == side.has(b) }
+  }
+}
+
 spec fn are_disjoint(groups: [List<Size>]) -> Bool {
   every a in groups {
     every b in groups {
@@ -31,9 +38,22 @@ pub fn Shorts.of(bridges: [Bridge]) -> Shorts {
   claim every bridge in bridges { result.has_both(bridge.from, bridge.to) }
   claim are_disjoint(result.groups)
 
+  // Separate shorts stay apart: if no bridge leaves a set of traces, then no group does.
+  claim every side: List<Size> {
+    if every bridge in bridges { side.has(bridge.from) == side.has(bridge.to) } {
+      every group in result.groups { is_unsplit(group, side) }
+    }
+  }
+
   var shorts = Shorts { groups: [] }
   for done, bridge in bridges {
     invariant are_disjoint(shorts.groups)
+    invariant every side: List<Size> {
+      if every other in bridges { side.has(other.from) == side.has(other.to) } {
+        every group in shorts.groups { is_unsplit(group, side) }
+      }
+    }
+
     invariant every earlier in bridges[..done] { shorts.has_both(earlier.from, earlier.to) }
     invariant every group in shorts.groups {
       not group.is_empty() and every trace in group { is_bridged(bridges, trace) }
@@ -50,6 +70,13 @@ fn Shorts.add(edit self, bridge: Bridge) {
   proved require are_disjoint(@groups)
   claim are_disjoint(@groups)
   claim @has_both(bridge.from, bridge.to)
+  claim every side: List<Size> {
+    if side.has(bridge.from) == side.has(bridge.to)
+        and every group in old @groups { is_unsplit(group, side) } {
+      every group in @groups { is_unsplit(group, side) }
+    }
+  }
+
   claim every a: Size, b: Size {
     if (old self).has_both(a, b) { @has_both(a, b) }
   }
