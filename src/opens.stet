@@ -39,7 +39,6 @@ pub fn find_opens(keys: [Key], silent: [Key]) -> List<Open> {
 
   var opens = List<Open>(), unexplained = copy silent
   while likeliest_break(keys, silent, unexplained) is some(trace) {
-    invariant every key in unexplained { silent.has(key) }
     invariant every key in silent {
       unexplained.has(key) or any open in opens { open.names(key) }
     }

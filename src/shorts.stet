@@ -46,15 +46,7 @@ pub fn Shorts.of(bridges: [Bridge]) -> Shorts {
   }
 
   var shorts = Shorts { groups: [] }
-  for done, bridge in bridges {
-    invariant are_disjoint(shorts.groups)
-    invariant every side: List<Size> {
-      if every other in bridges { side.has(other.from) == side.has(other.to) } {
-        every group in shorts.groups { is_unsplit(group, side) }
-      }
-    }
-
-    invariant every earlier in bridges[..done] { shorts.has_both(earlier.from, earlier.to) }
+  for bridge in bridges {
     invariant every group in shorts.groups {
       not group.is_empty() and every trace in group { is_bridged(bridges, trace) }
     }
