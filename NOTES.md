@@ -17,9 +17,10 @@
    right.
 3. Rework is never sent after a fault that the scans don't show. Every fault names a row or a column
    that shows it.
-4. No board leaves the fixture, released or for rework, until its report is filed.
-5. No filed report is larger than the limit, and one that has been cut says so.
-6. The reports folder never grows past its limit, and nothing that was filed is overwritten.
+4. Rework is told of every fault that the scans do show, unless the report says that it was cut.
+5. No board leaves the fixture, released or for rework, until its report is filed.
+6. No filed report is larger than the limit, and one that has been cut says so.
+7. The reports folder never grows past its limit, and nothing that was filed is overwritten.
 
 ## Other rules
 
@@ -31,11 +32,13 @@
 - A reading that no short or stuck switch accounts for is reported as "unexplained". That includes a
   row that touches a column where there's no key.
 - Two or more silent keys on one trace are blamed on that trace, and a wholly dead trace is blamed
-  first. Any other silent key is an open at that key.
+  first. A key that one blamed trace explains doesn't count toward another's two. Any other silent
+  key is an open at that key.
 - The fixture has 30 seconds for each request but `NEXT`. If it fails during a test, nothing is filed
   for that board and it gets no verdict.
 - A serial number is one word of printable characters, and a board has at least one key. A character
-  that can't be in a folder's name is percent-encoded there.
+  that can't be in a folder's name is percent-encoded there. One that's then too long for a folder's
+  name stops the shift, with the board still in the fixture.
 - The folder's space is counted in 4 KiB blocks, with one for each folder inside it. Nothing filed is
   ever deleted to make room, but moving old reports away makes room at once. What others put there
   during a shift may not be counted until the next.
