@@ -6,6 +6,7 @@ pub type Defect =
   | rows_touch(Size, Size)
   | columns_touch(Size, Size)
   | pads_touch(Key)
+  | pads_stick(Key)                               // They touch from the first press on.
   | row_broken(row: Size, first_column: Size)     // The keys from that column on are cut off.
   | column_broken(column: Size, first_row: Size)  // The keys from that row on are cut off.
   | pad_lifted(Key)
@@ -20,6 +21,12 @@ pub fn Circuit.new(layout: Str, defects: [Defect]) -> Circuit {
   Circuit { layout: grid(layout), defects }
 }
 
+pub fn Circuit.press(edit self, at: Key) {
+  for edit defect in @defects {
+    if defect == :pads_stick(at) { defect = :pads_touch(at) }
+  }
+}
+
 // Returns the columns that go high when the row is driven. A diode at each key only lets current
 // from its row to its column.
 pub fn Circuit.drive(self, row: Size, pressed: Key?) -> List<Bool> {
@@ -32,7 +39,7 @@ pub fn Circuit.drive(self, row: Size, pressed: Key?) -> List<Bool> {
         :rows_touch(a, b) => spread(edit live_rows, a, b)
         :columns_touch(a, b) => spread(edit live_columns, a, b)
         :pads_touch(at) => if @conducts(at, live_rows) { live_columns.add(at.column) }
-        :row_broken(_, _) | :column_broken(_, _) | :pad_lifted(_) => {}
+        :pads_stick(_) | :row_broken(_, _) | :column_broken(_, _) | :pad_lifted(_) => {}
       }
     }
 
@@ -58,7 +65,7 @@ pub fn Circuit.is_cut_off(self, at: Key) -> Bool {
     :row_broken(row, first) => at.row == row and at.column >= first
     :column_broken(column, first) => at.column == column and at.row >= first
     :pad_lifted(lifted) => at == lifted
-    :rows_touch(_, _) | :columns_touch(_, _) | :pads_touch(_) => false
+    :rows_touch(_, _) | :columns_touch(_, _) | :pads_touch(_) | :pads_stick(_) => false
   })
 }
 

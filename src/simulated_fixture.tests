@@ -19,7 +19,12 @@ pub SimulatedFixture is Fixture {
   }
 
   fn hold(edit self, key: Key?) -> Fixture.hold {
-    if key is some(at) { expect @circuits[@released.size].layout.has(at) }
+    if key is some(at) {
+      edit circuit = @circuits[@released.size]
+      expect circuit.layout.has(at)
+      circuit.press(at)
+    }
+
     @held = key
     :done
   }

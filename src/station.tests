@@ -39,6 +39,15 @@ test "each board's report is filed before it's released" {
   ]
 }
 
+test "a switch that sticks once it's pressed is named, even if it's the last" {
+  (sticky, name) = each((key(2, 2), "R3C3"), (key(1, 1), "R2C2"))
+  Fixture.circuits = [Circuit("111/111/111", [:pads_stick(sticky)])]
+  shift()
+  expect Filer.file.calls[0].args.report
+    == "FAIL KB-1: 1 fault\n  stuck switch: {name} is closed with nothing pressed\n"
+  expect Fixture.released == [:rework]
+}
+
 test "a board whose report may not have been filed stays in the fixture" {
   Filer.file.answer_next(
     each(:failed(glue.LibraryError { message: "no space" }), :canceled, :malformed)
