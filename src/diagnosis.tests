@@ -1,4 +1,7 @@
 import ./circuit { Circuit, Defect, grid, key }
+import ./fixture { Fixture }
+import ./simulated_fixture { SimulatedFixture }
+import ./walk { walk }
 
 const full = "11111/11111/11111/11111"
 
@@ -176,7 +179,21 @@ test "a board fails if anything was planted, and only for what was" (plan: Plan)
   for fault in faults { expect fault.is_planted(circuit) }
 }
 
-type Gaps = List<(Line, Line)> where it.size <= 6
+type Crossings = List<(Line, Line)> where it.size <= 6
+
+test "a board is judged as the robot leaves it" (plan: Plan, sticky: Crossings) {
+  var circuit = plant(plan)
+  for (row, column) in sticky { circuit.defects.push(:pads_stick(key(row, column))) }
+  var fixture = SimulatedFixture { circuits: [circuit] }
+  scans = with Fixture = edit fixture { walk(circuit.layout) }
+  faults = diagnose(circuit.layout, scans)
+
+  walked = fixture.circuits[0]
+  for fault in faults { expect fault.is_planted(walked) }
+  for closed in walked.scan(none).bits.keys() {
+    expect faults.any(fault => fault is :stuck(suspects) and suspects.has(closed))
+  }
+}
 
 // The sets of two or more traces that the planted shorts join, in order.
 fn nets(touches: [(Size, Size)]) -> List<List<Size>> {
@@ -195,7 +212,7 @@ fn share_a_net(nets: [List<Size>], a: Size, b: Size) -> Bool {
 }
 
 // What's expected comes from the planted defects and the idle scan, and not from any symptom.
-test "every planted defect that a scan can show is named in full" (plan: Plan, gaps: Gaps) {
+test "every planted defect that a scan can show is named in full" (plan: Plan, gaps: Crossings) {
   var circuit = plant(plan)
   for (row, column) in gaps { circuit.layout.rows[row][column] = false }
   faults = diagnose(circuit.layout, circuit.scans())

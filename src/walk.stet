@@ -15,6 +15,11 @@ pub fn walk(layout: Grid) -> List<Scan> uses Fixture {
     }
   }
 
+  // A key can stick when it's pressed, and only an idle scan after that can show it.
+  claim if succeeds {
+    after Fixture.hold(held) returned _ { held is none or take_scan(layout, none) returned _ }
+  }
+
   // No scan is made up, and none is thrown away, as a retry of a wrong one would.
   claim if succeeds {
     every scan in result { take_scan(layout, scan.pressed) returned scan }
