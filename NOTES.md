@@ -24,7 +24,8 @@
 
 ## Other rules
 
-- There is one idle scan for each board, before the first press.
+- A board has two idle scans, before the first press and after the last. A key that reads in either
+  is a stuck switch, so one that sticks once it's pressed is named too.
 - What reads when idle isn't also counted as a short. So a short is hidden if every key on its traces
   reads when idle or is cut off. The board still fails, and the short shows after rework.
 - Traces that read as one are one fault, since a scan can't say which pairs of them really touch.

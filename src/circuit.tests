@@ -74,7 +74,7 @@ pub fn Circuit.scan(self, pressed: Key?) -> Scan {
   Scan { pressed, bits: Grid { rows } }
 }
 
-// The idle scan, and then one for each key.
+// A scan for each key, between two idle ones. No key sticks here.
 pub fn Circuit.scans(self) -> List<Scan> {
-  [@scan(none)] + @layout.keys().map(pressed => @scan(pressed))
+  [@scan(none)] + @layout.keys().map(pressed => @scan(pressed)) + [@scan(none)]
 }

@@ -21,7 +21,8 @@ test "a board is tested and released in the fixture's own words" with scenarios 
     expect answer("00\r\n") == "PRESS 1 2\n"
     expect answer("OK\n") == "DRIVE 1\n"
     expect answer("{reading}\n") == "LIFT\n"
-    expect answer("OK\n") == "RELEASE KB-1 {verdict}\n"
+    expect answer("OK\n") == "DRIVE 1\n"
+    expect answer("00\n") == "RELEASE KB-1 {verdict}\n"
     expect answer("OK\n") == "NEXT\n"
     _ = answer("END\n")
     expect process.wait_for_exit(1s) == 0

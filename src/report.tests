@@ -31,6 +31,7 @@ test "each scan is a line of the crossings that read" {
   circuit = Circuit("11/10", [:rows_touch(0, 1), :pad_lifted(key(1, 0))])
   expect scans_text(circuit.scans())
     == "idle: nothing\npress R1C1: R1C1 R2C1\npress R1C2: R1C2 R2C2\npress R2C1: nothing\n"
+      + "idle: nothing\n"
 }
 
 test "a fault on a large board names every one of its rows, columns or keys" {

@@ -68,10 +68,10 @@ test "a fixture that fails during a test gives no verdict" {
   expect Filer.file never called and Fixture.release never called
 }
 
-// The first board has 5 scans of 2 rows, and the robot lifts once more at the end.
+// The first board has 6 scans of 2 rows.
 test "a fixture that fails late in a test gives no verdict either" {
   if each(true, false) {
-    for _ in 0..each(1..10) { Fixture.drive.answer_next(:read([false, false])) }
+    for _ in 0..each(1..12) { Fixture.drive.answer_next(:read([false, false])) }
     Fixture.drive.answer_next(:timed_out)
   } else {
     for _ in 0..each(0..6) { Fixture.hold.answer_next(:done) }

@@ -1,4 +1,4 @@
-// The walking-ones test: scans a board idle, and then with each key pressed.
+// The walking-ones test: scans a board idle, with each key pressed, and then idle again.
 import ./fixture { Fixture, FixtureError, no_answer }
 import ./scan { Grid, Key, Scan }
 
@@ -16,9 +16,8 @@ pub fn walk(layout: Grid) -> List<Scan> uses Fixture {
   }
 
   // A key can stick when it's pressed, and only an idle scan after that can show it.
-  claim if succeeds {
-    after Fixture.hold(held) returned _ { held is none or take_scan(layout, none) returned _ }
-  }
+  claim never uses Fixture except [take_scan]
+  claim if succeeds { last take_scan(_, pressed) returned _ and pressed is none }
 
   // No scan is made up, and none is thrown away, as a retry of a wrong one would.
   claim if succeeds {
@@ -40,8 +39,8 @@ pub fn walk(layout: Grid) -> List<Scan> uses Fixture {
     scans.push(take_scan(layout, key))
   }
 
-  // The robot has to be clear of the board before that's released.
-  hold(none)
+  // This also leaves the robot clear of the board, as it has to be before that's released.
+  scans.push(take_scan(layout, none))
   scans
 }
 

@@ -10,7 +10,7 @@ with Fixture = SimulatedFixture { circuits: [circuit()] }
 test "every row is driven idle and for each key, and the robot ends clear of the board" {
   Fixture.held = key(0, 0)  // A shift that was stopped can leave it like this.
   expect walk(circuit().layout) == circuit().scans()
-  expect Fixture.drive.calls.size == 2 * 6
+  expect Fixture.drive.calls.size == 2 * 7
   expect Fixture.held is none
 }
 

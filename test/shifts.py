@@ -90,9 +90,11 @@ class Shifts(unittest.TestCase):
         self.assertEqual(files, {
             "KB-1/1/report.txt":
                 "FAIL KB-1: 1 fault\n  open trace: R1C2 doesn't read when pressed\n",
-            "KB-1/1/scans.txt": "idle: nothing\npress R1C1: R1C1\npress R1C2: nothing\n",
+            "KB-1/1/scans.txt":
+                "idle: nothing\npress R1C1: R1C1\npress R1C2: nothing\nidle: nothing\n",
             "KB-1/2/report.txt": "PASS KB-1\n",
-            "KB-1/2/scans.txt": "idle: nothing\npress R1C1: R1C1\npress R1C2: R1C2\n",
+            "KB-1/2/scans.txt":
+                "idle: nothing\npress R1C1: R1C1\npress R1C2: R1C2\nidle: nothing\n",
         })
 
     def test_a_retest_overwrites_nothing_after_an_earlier_one_is_moved_away(self):
