@@ -147,6 +147,10 @@ class Shifts(unittest.TestCase):
         self.assertEqual((code, len(self.released)), (1, 1))
         self.assertIn(f"{2**30} of its {2**30} bytes are used", errors)
 
+    def test_a_folder_named_in_latin_1_does_not_stop_the_shift(self):
+        (self.reports / os.fsdecode(b"Pr\xfcfung")).mkdir(parents=True)
+        self.assertEqual(self.shift([Board("KB-1", "1")]), (0, ""))
+
     def test_moving_reports_away_makes_room_during_a_shift(self):
         def archive():
             for board in list(self.reports.iterdir()):
