@@ -2,6 +2,7 @@
 """Runs the built program, $PROGRAM, against the simulated fixture, and looks at the real files."""
 import math
 import os
+import random
 import resource
 import signal
 import subprocess
@@ -150,6 +151,20 @@ class Shifts(unittest.TestCase):
     def test_a_folder_named_in_latin_1_does_not_stop_the_shift(self):
         (self.reports / os.fsdecode(b"Pr\xfcfung")).mkdir(parents=True)
         self.assertEqual(self.shift([Board("KB-1", "1")]), (0, ""))
+
+    def test_all_that_others_put_there_is_counted_whatever_its_name(self):
+        draw, folders = random.Random(1), [self.reports]
+        for byte in set(range(1, 256)) - set(b"/"):
+            name = os.fsdecode(bytes([byte]))
+            folder = draw.choice(folders) / f"{name}folder"
+            folder.mkdir(parents=True)
+            folders.append(folder)
+            (draw.choice(folders) / f"{name}file").write_bytes(bytes(draw.randrange(3 * BLOCK)))
+        limit = space_taken(self.reports) + 4 * BLOCK
+        boards = [Board("KB-1", "1"), Board("KB-2", "1")]
+        code, errors = self.shift(boards, "--max-folder-bytes", str(limit))
+        self.assertEqual((code, len(self.released)), (1, 1))
+        self.assertIn(f"{limit} of its {limit} bytes are used", errors)
 
     def test_moving_reports_away_makes_room_during_a_shift(self):
         def archive():
