@@ -145,13 +145,14 @@ func (f *Filer) reserve(needed int) error {
 // measure counts the space that everything in the folder takes.
 func (f *Filer) measure() error {
 	used := 0
-	err := fs.WalkDir(os.DirFS(f.folder), ".", func(path string, entry fs.DirEntry, err error) error {
+	top := f.folder + "/" // The slash follows a link.
+	err := filepath.WalkDir(top, func(path string, entry fs.DirEntry, err error) error {
 		var info fs.FileInfo
 		if err == nil {
 			info, err = entry.Info()
 		}
 		switch {
-		case path == ".":
+		case path == top:
 			return err
 		case errors.Is(err, fs.ErrNotExist): // It was moved away during the count.
 		case err != nil:
