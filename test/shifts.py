@@ -174,6 +174,25 @@ class Shifts(unittest.TestCase):
         result = self.shift(SAMPLES, "--max-folder-bytes", "20000", at_release=archive)
         self.assertEqual(result, (0, ""))
 
+    def test_a_reports_path_may_go_up_from_a_link(self):
+        (self.reports / "KB-0").mkdir(parents=True)
+        Path("station").symlink_to(self.reports / "KB-0")
+        self.command[-1] = f"station/../../{self.reports}"
+        code, _ = self.shift([Board("KB-1", "1")])
+        self.assertEqual((code, self.released), (0, [("PASS", "PASS KB-1\n")]))
+
+    def test_a_link_that_is_changed_during_a_shift_moves_no_reports(self):
+        def point_elsewhere():
+            link.unlink()
+            link.symlink_to("tomorrow")
+
+        link = self.command[-1] = Path("today")
+        self.reports.mkdir()
+        Path("tomorrow").mkdir()
+        link.symlink_to(self.reports)
+        self.assertEqual(self.shift(SAMPLES, at_release=point_elsewhere), (0, ""))
+        self.assertEqual((len(self.released), os.listdir("tomorrow")), (3, []))
+
     def test_a_write_that_fails_partway_keeps_the_board_in_the_fixture(self):
         # The filer runs in a process below the command's, and couldn't start under this limit.
         def limit_writes():
