@@ -43,4 +43,5 @@
 - The folder's space is counted in 4 KiB blocks, with one for each folder inside it. Nothing filed is
   ever deleted to make room, but moving old reports away makes room at once. What others put there
   during a shift may not be counted until the next.
-- Only one shift at a time can file in a folder. The folder is made if it's missing.
+- Only one shift at a time can file in a folder. The folder is made if it's missing. Links in its path
+  are followed once, when the shift starts.

@@ -37,7 +37,12 @@ type Filer struct {
 }
 
 // FilerOpen locks the folder, since a second filer would make the count of its space wrong.
-func FilerOpen(folder string, maxFileBytes Int, maxFolderBytes Int) (*Filer, error) {
+func FilerOpen(path string, maxFileBytes Int, maxFolderBytes Int) (*Filer, error) {
+	// Links are followed just once, so the folder that's locked and counted is the one that's written.
+	folder, err := filepath.EvalSymlinks(path)
+	if err != nil {
+		return nil, err
+	}
 	lock, err := os.Open(folder)
 	if err != nil {
 		return nil, err
@@ -145,14 +150,13 @@ func (f *Filer) reserve(needed int) error {
 // measure counts the space that everything in the folder takes.
 func (f *Filer) measure() error {
 	used := 0
-	top := f.folder + "/" // The slash follows a link.
-	err := filepath.WalkDir(top, func(path string, entry fs.DirEntry, err error) error {
+	err := filepath.WalkDir(f.folder, func(path string, entry fs.DirEntry, err error) error {
 		var info fs.FileInfo
 		if err == nil {
 			info, err = entry.Info()
 		}
 		switch {
-		case path == top:
+		case path == f.folder:
 			return err
 		case errors.Is(err, fs.ErrNotExist): // It was moved away during the count.
 		case err != nil:
