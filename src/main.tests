@@ -50,6 +50,13 @@ test "a fixture that hangs up hasn't ended the shift" with scenarios {
   })
 }
 
+test "a reply that never ends stops the shift" with scenarios {
+  with_shift(process => {
+    _ = answer("0".repeat(2 << 20))
+    expect_stop(process, "its reply to NEXT is too long")
+  })
+}
+
 test "the next board can take hours, but a move can't" with scenarios {
   with_shift(process => {
     expect process.wait_for_exit(3h) is none
