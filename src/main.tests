@@ -57,6 +57,38 @@ test "a reply that never ends stops the shift" with scenarios {
   })
 }
 
+// The fixture's side of a shift with one good board: each reply, and the request that it answers.
+const dialogue: List<(Text, Text)> = [
+  ("NEXT", "BOARD KB-1 1"),
+  ("LIFT", "OK"),
+  ("DRIVE 1", "0"),
+  ("PRESS 1 1", "OK"),
+  ("DRIVE 1", "1"),
+  ("LIFT", "OK"),
+  ("DRIVE 1", "0"),
+  ("RELEASE KB-1 PASS", "OK"),
+  ("NEXT", "END"),
+]
+
+test "no request takes a reply of more than 1 MiB, whether or not it ends" with scenarios {
+  step = each(0..dialogue.size)
+  ending = each("0", "\n")
+  with_shift(process => {
+    for (_, reply) in dialogue[..step] { _ = answer("{reply}\n") }
+    _ = answer("0".repeat(1 << 20) + ending)
+    expect process.wait_for_exit(1s) == 1
+    expect process.stderr()
+      == "matrix-short-finder: the fixture failed: its reply to {dialogue[step].0} is too long\n"
+  })
+}
+
+test "a reply of exactly 1 MiB is taken" with scenarios {
+  with_shift(_ => {
+    start = "BOARD KB-1 1"
+    expect answer(start.pad_end((1 << 20) - 1, '0') + "\n") == "LIFT\n"
+  })
+}
+
 test "the next board can take hours, but a move can't" with scenarios {
   with_shift(process => {
     expect process.wait_for_exit(3h) is none
