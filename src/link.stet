@@ -3,9 +3,11 @@
 import net
 import settings
 import streams
-import system
 import ./fixture { Board, Fixture, FixtureError, Verdict }
 import ./scan { Grid, Key, parse_bits }
+
+// This has room for a board of 1,000 rows by 1,000 columns, and stops a reply that never ends.
+const max_reply_bytes = 1 << 20
 
 pub type Link { connection: net.Conn, lines: streams.LineReader }
 
@@ -14,7 +16,7 @@ pub fn Link.connect(address: settings.Peer) -> Link {
     fail FixtureError { reason: "{e}" }
   }
 
-  Link { connection, lines: streams.LineReader.new(system.no_limit) }
+  Link { connection, lines: streams.LineReader.new_fail_fast(max_reply_bytes) }
 }
 
 pub Link is Fixture {
@@ -52,7 +54,12 @@ fn Link.ask(edit self, request: Str) -> Text {
     @connection.add("{request}\n")
     @connection.next_line(edit @lines)
   } catch e {
-    fail FixtureError { reason: "the connection failed at {request}: {e}" }
+    fail FixtureError {
+      reason: match e.cause {
+        :long_line(_) => "its reply to {request} is too long"
+        else => "the connection failed at {request}: {e}"
+      },
+    }
   }
 
   if not has_reply { fail FixtureError { reason: "it hung up at {request}" } }
