@@ -1,5 +1,7 @@
 // These tests run the real main on a simulated network, and play the fixture's side line by line.
-import server/scenarios { HostProcess, listen_at, run_command, start_command, write, close }
+import server/scenarios {
+  HostProcess, listen_at, run_command, start_command, write, write_bytes, close,
+}
 
 fn with_shift(scene: fn(HostProcess)) {
   scenarios.run(main, autostart: false, () => {
@@ -47,6 +49,22 @@ test "a fixture that hangs up hasn't ended the shift" with scenarios {
   with_shift(process => {
     close("fixture")
     expect_stop(process, "it hung up at NEXT")
+  })
+}
+
+test "a fixture that hangs up partway through a reply has hung up" with scenarios {
+  with_shift(process => {
+    _ = answer("END")
+    close("fixture")
+    expect_stop(process, "it hung up at NEXT")
+  })
+}
+
+test "a reply that isn't UTF-8 is shown too, and is never taken for a board" with scenarios {
+  (start, end) = each(("ERROR T", "r offen"), ("BOARD KB-", " 1"))
+  with_shift(process => {
+    _ = write_bytes("fixture", concat([start, [0xfc], end, "\n"]), 1s)
+    expect_stop(process, "it answered NEXT with \"{start}\u{fffd}{end}\"")
   })
 }
 
