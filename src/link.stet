@@ -57,13 +57,15 @@ fn Link.ask(edit self, request: Str) -> Text {
     fail FixtureError {
       reason: match e.cause {
         :long_line(_) => "its reply to {request} is too long"
+        :gone => "it hung up at {request}"
         else => "the connection failed at {request}: {e}"
       },
     }
   }
 
   if not has_reply { fail FixtureError { reason: "it hung up at {request}" } }
-  @lines.line().utf8() else fail FixtureError { reason: "its reply to {request} isn't UTF-8" }
+  reply = @lines.line()
+  reply.utf8() else fail unexpected(request, reply.utf8_lossy())
 }
 
 fn unexpected(request: Str, reply: Str) -> FixtureError {
