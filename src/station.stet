@@ -10,6 +10,18 @@ pub data NotFiled { serial: Text, reason: Text }
 
 // Any failure ends the shift, since the board in the fixture can't be let go.
 pub fn run_shift(edit filer: Filer, limit: FileLimit) {
+  // A board is tested just as the fixture described it, so none of its keys is skipped.
+  claim before test_board(board, _, board_limit) {
+    last Fixture.next_board returned :clamped(offered) and board == offered and board_limit == limit
+  }
+
+  // A test that broke off isn't tried again, and no board is left untested.
+  claim before test_board(_, _, _) { test_board never failed }
+  claim before Fixture.next_board { Fixture.next_board.calls.size == test_board.calls.size }
+  claim if succeeds {
+    test_board never failed and last Fixture.next_board returned :shift_over
+  }
+
   var passed = 0, reworked = 0
   while next_board() is some(board) {
     match test_board(board, edit filer, limit) {
@@ -44,6 +56,13 @@ pub fn test_board(board: Board, edit filer: Filer, limit: FileLimit) -> Verdict 
   claim walk.walk.calls.size <= 1
 
   claim if succeeds { Fixture.release(board.serial, result) returned :done }
+
+  // A board is only held back if the fixture or the filer failed.
+  claim if fails {
+    walk.walk failed
+      or (last Filer.file returned filed and filed is not :ok(_))
+      or (last Fixture.release returned released and released is not :done)
+  }
 
   scans = walk(board.layout)
   faults = diagnose(board.layout, scans)

@@ -30,6 +30,8 @@ pub fn walk(layout: Grid) -> List<Scan> uses Fixture {
 
   claim if succeeds { last Fixture.hold(held) returned :done and held is none }
 
+  claim if fails { take_scan failed }
+
   var scans: List<Scan> = [take_scan(layout, none)]
   keys = layout.keys()
   for done, key in keys {
@@ -56,6 +58,13 @@ fn take_scan(layout: Grid, pressed: Key?) -> Scan {
     result.bits.rows.size == layout.rows.size and every row, bits in result.bits.rows {
       bits.size == layout.rows[row].size and Fixture.drive(row) returned :read(bits)
     }
+  }
+
+  // No reading is refused for what it shows.
+  claim if fails {
+    (last Fixture.hold returned moved and moved is not :done)
+      or (last Fixture.drive(row) returned reply
+        and not (reply is :read(bits) and bits.size == layout.rows[row].size))
   }
 
   hold(pressed)
