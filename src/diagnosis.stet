@@ -28,8 +28,9 @@ spec fn is_backed(fault: Fault, symptoms: [Symptom]) -> Bool {
       }
       and are_one_column_short(columns, symptoms)
     :stuck(suspects) => any key in suspects { symptoms.has(:closed(key)) }
-    :open(:trace(trace, silent)) => not silent.is_empty()
-      and every key in silent { trace.holds(key) and symptoms.has(:silent(key)) }
+    :open(:trace(trace, silent)) => not silent.is_empty() and every key in silent {
+      (trace == :row(key.row) or trace == :column(key.column)) and symptoms.has(:silent(key))
+    }
     :open(:key(key)) => symptoms.has(:silent(key))
     :unexplained(at) => symptoms.has(:closed(at))
       or any symptom in symptoms { symptom is :stray(_, key) and key == at }

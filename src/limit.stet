@@ -10,6 +10,7 @@ const cut_notice = "[CUT: the rest didn't fit within the size limit]\n"
 pub fn fit(text: Str, limit: FileLimit) -> Text {
   claim result.size <= limit
   claim if text.size <= limit { result == text } else { result.ends_with(cut_notice) }
+  claim result == text or result.bytes[result.size - cut_notice.size..].starts_with("[CUT: ")
   claim result == text or text.starts_with(result.bytes[..result.size - cut_notice.size])
 
   // The cut comes at the end of a line, and the next line wouldn't have fit.

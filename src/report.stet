@@ -8,10 +8,22 @@ pub fn report_text(serial: Str, faults: [Fault]) -> Text {
   claim result.starts_with(if faults.is_empty() { "PASS {serial}\n" } else { "FAIL {serial}: " })
   claim every fault in faults { result.contains(fault_line(fault)) }
 
+  // Those lines leave no room for a fault that wasn't found.
+  claim result.size
+    == if faults.is_empty() {
+      "PASS {serial}\n".size
+    } else {
+      heading(serial, faults.size).size + faults.sum(fault => fault_line(fault).size)
+    }
+
   if faults.is_empty() { return "PASS {serial}\n" }
-  var text = "FAIL {serial}: {faults.size.with_noun("fault", "faults")}\n"
+  var text = heading(serial, faults.size)
   for fault in faults { text.add(fault_line(fault)) }
   text
+}
+
+fn heading(serial: Str, count: Size) -> Text {
+  "FAIL {serial}: {count.with_noun("fault", "faults")}\n"
 }
 
 fn fault_line(fault: Fault) -> Text { "  {describe(fault)}\n" }
