@@ -42,7 +42,7 @@ class Shifts(unittest.TestCase):
         self.command += ["--reports", self.reports]
         self.released = []
 
-    def shift(self, boards, *options, at_release=lambda: None):
+    def shift(self, boards, *options, at_release=lambda: None, stdout=subprocess.DEVNULL):
         """Returns the exit code and the errors. Each release is noted with the report on disk."""
 
         def on_release(serial, verdict):
@@ -51,7 +51,7 @@ class Shifts(unittest.TestCase):
             at_release()
 
         with listen(PORT) as listener, subprocess.Popen(
-            [*self.command, *options], stdout=subprocess.DEVNULL, stderr=subprocess.PIPE, text=True
+            [*self.command, *options], stdout=stdout, stderr=subprocess.PIPE, text=True
         ) as program:
             self.pid = program.pid
             serve(listener, boards, on_release)
@@ -217,6 +217,26 @@ class Shifts(unittest.TestCase):
         self.expect_held(Board("KB-2", "1"), lambda: link.symlink_to("gone"), "file exists")
         self.expect_held(Board("K" * 256, "1"), lambda: None, "file name too long")
         self.assertEqual(file.read_text(), "mine")
+
+    # The filer's sandbox holds it to a folder's mode, even for root.
+    def test_a_rename_that_fails_keeps_the_board_in_the_fixture(self):
+        (self.reports / "KB-1").mkdir(mode=0o555, parents=True)
+        code, errors = self.shift([Board("KB-1", "1")])
+        self.assertEqual((code, self.released), (1, []))
+        self.assertRegex(errors, "KB-1 stays in the fixture.*: rename .*: permission denied")
+        self.assertEqual(list(self.reports.rglob("*")), [self.reports / "KB-1"])
+
+    def test_a_folder_that_cannot_be_synced_keeps_the_board_in_the_fixture(self):
+        boards = [Board("KB-1", "1"), Board("KB-2", "1")]
+        code, errors = self.shift(boards, at_release=lambda: self.reports.chmod(0o300))
+        self.reports.chmod(0o700)
+        self.assertEqual((code, self.released), (1, [("PASS", "PASS KB-1\n")]))
+        self.assertRegex(errors, f"KB-2 stays in the fixture.*{self.reports}: permission denied")
+
+    def test_output_that_is_lost_loses_no_report(self):
+        with open("/dev/full", "w") as full:
+            code, _ = self.shift(SAMPLES, stdout=full)
+        self.assertEqual((code, len(self.released)), (101, 3))
 
     def test_a_second_shift_is_refused_the_folder_and_touches_nothing(self):
         def start_second():
