@@ -8,6 +8,16 @@
   each.
 - **Does every key have a diode?** The diagnosis assumes so. Without diodes, two stuck switches on
   one trace really do join two other traces, and are reported as a short as well.
+- **Can a key stick for a while, and then come free?** If it's free by the last idle scan, the board
+  fails, but the key's readings are reported as shorts or as unexplained. An idle scan after every
+  press would name it, and would double the scans.
+- **Should the report say when the scans fit two diagnoses?** It gives one, as if it were sure. If two
+  rows are broken partway, a column whose keys are all beyond the breaks is blamed as well. Two
+  lifted pads on one row are blamed on the row. A hidden short (below) is reported as more stuck
+  switches. It could list the other readings, or be told how the traces run.
+- **Does anything else write in the reports folder during a shift?** The filer assumes not, and only
+  counts it at the start and when it seems full. Counting before every board would take more than a
+  second each time in a folder that's nearly at the default limit.
 
 ## Rules that must always hold
 
@@ -20,7 +30,8 @@
 4. Rework is told of every fault that the scans do show, unless the report says that it was cut.
 5. No board leaves the fixture, released or for rework, until its report is filed.
 6. No filed report is larger than the limit, and one that has been cut says so.
-7. The reports folder never grows past its limit, and nothing that was filed is overwritten.
+7. Filing never takes the reports folder past its limit, unless others have added to it during the
+   shift, and nothing that was filed is overwritten.
 
 ## Other rules
 
@@ -43,5 +54,9 @@
 - The folder's space is counted in 4 KiB blocks, with one for each folder inside it. Nothing filed is
   ever deleted to make room, but moving old reports away makes room at once. What others put there
   during a shift may not be counted until the next.
+- No shift starts if part of the folder can't be read, and so can't be counted. On a disk of its own
+  that has a lost+found, use a folder below the top.
+- A test's number is one more than the highest in its board's folder, so it starts again from 1 once
+  that folder has been moved away.
 - Only one shift at a time can file in a folder. The folder is made if it's missing. Links in its path
   are followed once, when the shift starts.
