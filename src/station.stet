@@ -22,6 +22,11 @@ pub fn run_shift(edit filer: Filer, limit: FileLimit) {
     test_board never failed and last Fixture.next_board returned :shift_over
   }
 
+  claim if fails {
+    test_board failed
+      or (last Fixture.next_board returned reply and reply is not :clamped(_) | :shift_over)
+  }
+
   var passed = 0, reworked = 0
   while next_board() is some(board) {
     match test_board(board, edit filer, limit) {
