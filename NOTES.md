@@ -2,22 +2,7 @@
 
 ## Open questions
 
-- **How does the real fixture talk?** The spec doesn't say, so the command uses a small line protocol
-  over TCP, which is in README.md. Only src/link.stet knows it.
-- **Is the size limit on each file, or on the folder?** The spec speaks of both, so there is one of
-  each.
-- **Does every key have a diode?** The diagnosis assumes so. Without diodes, two stuck switches on
-  one trace really do join two other traces, and are reported as a short as well.
-- **Can a key stick for a while, and then come free?** If it's free by the last idle scan, the board
-  fails, but the key's readings are reported as shorts or as unexplained. An idle scan after every
-  press would name it, and would double the scans.
-- **Should the report say when the scans fit two diagnoses?** It gives one, as if it were sure. If two
-  rows are broken partway, a column whose keys are all beyond the breaks is blamed as well. Two
-  lifted pads on one row are blamed on the row. A hidden short (below) is reported as more stuck
-  switches. It could list the other readings, or be told how the traces run.
-- **Does anything else write in the reports folder during a shift?** The filer assumes not, and only
-  counts it at the start and when it seems full. Counting before every board would take more than a
-  second each time in a folder that's nearly at the default limit.
+None.
 
 ## Rules that must always hold
 
@@ -26,12 +11,15 @@
 2. A bad board never passes: every key is pressed, and a board is released only if every scan was
    right.
 3. Rework is never sent after a fault that the scans don't show. Every fault names a row or a column
-   that shows it.
+   that shows it, by its number or by the label of a key on it.
 4. Rework is told of every fault that the scans do show, unless the report says that it was cut.
 5. No board leaves the fixture, released or for rework, until its report is filed.
 6. No filed report is larger than the limit, and one that has been cut says so.
-7. Filing never takes the reports folder past its limit, unless others have added to it during the
-   shift, and nothing that was filed is overwritten.
+7. The reports folder never grows past its limit, and nothing that was filed is overwritten.
+8. With a map, a trace is never said to be broken at a place beyond which a key on that branch read
+   when pressed.
+9. A map never changes the verdict of a board that it fits, and one that it doesn't fit gets none.
+10. Explaining a board's uncut scans gives the same faults as its shift did with that map.
 
 ## Other rules
 
@@ -43,17 +31,26 @@
 - One scan is enough to name a short. A reading that comes and goes fails the board too.
 - A reading that no short or stuck switch accounts for is reported as "unexplained". That includes a
   row that touches a column where there's no key.
-- Two or more silent keys on one trace are blamed on that trace, and a wholly dead trace is blamed
-  first. A key that one blamed trace explains doesn't count toward another's two. Any other silent
-  key is an open at that key.
+- Without a map, two or more silent keys on one trace are blamed on that trace, and a wholly dead
+  trace is blamed first. A key that one blamed trace explains doesn't count toward another's two. Any
+  other silent key is an open at that key.
+- With a map, a line's run is its silent keys from the far end back to the first that isn't silent.
+  The run with the most keys not yet explained is blamed, two at least, and the earlier line of the
+  map on a tie, until there's none. Each is reported in that order, with its whole run. The other
+  silent keys follow, by row and then column.
+- A map is UTF-8, except in its comments, and may begin with a byte-order mark. Spaces and tabs around
+  its words don't matter, even before a #. A line may have no labels. Labels differ by case, and may
+  hold a # or a colon. Of several mistakes, only one is named.
+- `--explain` takes only what a shift writes, byte for byte: no CRLF, no key pressed twice, and nothing
+  out of order. A scan may read at any crossing, since the file doesn't give the board's size. The size
+  options are accepted with it, and do nothing.
 - The fixture has 30 seconds for each request but `NEXT`. If it fails during a test, nothing is filed
   for that board and it gets no verdict.
 - A serial number is one word of printable characters, and a board has at least one key. A character
   that can't be in a folder's name is percent-encoded there. One that's then too long for a folder's
   name stops the shift, with the board still in the fixture.
 - The folder's space is counted in 4 KiB blocks, with one for each folder inside it. Nothing filed is
-  ever deleted to make room, but moving old reports away makes room at once. What others put there
-  during a shift may not be counted until the next.
+  ever deleted to make room, but moving old reports away makes room at once.
 - No shift starts if part of the folder can't be read, and so can't be counted. On a disk of its own
   that has a lost+found, use a folder below the top.
 - A test's number is one more than the highest in its board's folder, so it starts again from 1 once
