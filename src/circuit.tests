@@ -71,7 +71,7 @@ pub fn Circuit.is_cut_off(self, at: Key) -> Bool {
 
 pub fn Circuit.scan(self, pressed: Key?) -> Scan {
   rows = List.filled_by(@layout.rows.size, row => @drive(row, pressed))
-  Scan { pressed, bits: Grid { rows } }
+  Scan { pressed, read: Grid { rows }.keys() }
 }
 
 // A scan for each key, between two idle ones. No key sticks here.

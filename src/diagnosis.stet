@@ -1,6 +1,6 @@
 // Works out a board's faults from the symptoms of all its scans.
 import ./opens { Open, find_opens }
-import ./scan { Grid, Key, Scan, Symptom, classify }
+import ./scan { Key, Scan, Symptom, classify }
 import ./shorts { Bridge, Shorts, is_unsplit }
 
 pub type Fault =
@@ -56,9 +56,9 @@ spec fn are_one_column_short(columns: [Size], symptoms: [Symptom]) -> Bool {
 
 // The faults say why this crossing's bit is wrong in this scan. What reads when idle is accounted
 // for in the idle scan, and needn't be again.
-spec fn accounts_for(faults: [Fault], layout: Grid, scans: [Scan], scan: Scan, at: Key) -> Bool {
+spec fn accounts_for(faults: [Fault], keys: [Key], scans: [Scan], scan: Scan, at: Key) -> Bool {
   match scan.pressed {
-    none => names_closed(faults, layout, at)
+    none => names_closed(faults, keys, at)
     some(pressed) => if pressed == at {
       names_silent(faults, at)
     } else {
@@ -68,12 +68,12 @@ spec fn accounts_for(faults: [Fault], layout: Grid, scans: [Scan], scan: Scan, a
 }
 
 spec fn reads_when_idle(scans: [Scan], at: Key) -> Bool {
-  any scan in scans { scan.pressed is none and scan.bits.has(at) }
+  any scan in scans { scan.pressed is none and scan.read.has(at) }
 }
 
 // A key is itself a suspect. A crossing with no key may be put down to one that's shorted to it.
-spec fn names_closed(faults: [Fault], layout: Grid, at: Key) -> Bool {
-  if layout.has(at) {
+spec fn names_closed(faults: [Fault], keys: [Key], at: Key) -> Bool {
+  if keys.has(at) {
     any fault in faults { fault is :stuck(suspects) and suspects.has(at) }
   } else {
     faults.has(:unexplained(at)) or any fault in faults {
@@ -101,21 +101,20 @@ spec fn names_shorts_between(faults: [Fault], a: Key, b: Key) -> Bool {
     })
 }
 
-// `layout` has a bit for each crossing that has a key.
-pub fn diagnose(layout: Grid, scans: [Scan]) -> List<Fault> uses nothing {
+// `keys` is every key of the board, by row and then column.
+pub fn diagnose(keys: [Key], scans: [Scan]) -> List<Fault> uses nothing {
   claim result.is_empty() == every scan in scans { scan.is_right() }
   claim every fault in result { is_backed(fault, distinct_symptoms(scans)) }
 
   // Rework is never left to mend only part of what the scans show.
   claim every scan in scans {
     every at: Key {
-      if scan.bits.has(at) != (scan.pressed == at) { accounts_for(result, layout, scans, scan, at) }
+      if scan.read.has(at) != (scan.pressed == at) { accounts_for(result, keys, scans, scan, at) }
     }
   }
 
   symptoms = distinct_symptoms(scans)
   wiring = Wiring { rows: row_shorts(symptoms), columns: column_shorts(symptoms) }
-  keys = layout.keys()
   faults = wiring.rows.groups.map(rows => Fault.row_short(rows))
     + wiring.columns.groups.map(columns => Fault.column_short(columns))
     + open_faults(keys, symptoms)
@@ -128,10 +127,10 @@ pub fn diagnose(layout: Grid, scans: [Scan]) -> List<Fault> uses nothing {
     if wiring.joins(a, b) { names_shorts_between(faults, a, b) }
   }
 
-  prove every symptom in symptoms { is_reported(symptom, faults, layout) }
+  prove every symptom in symptoms { is_reported(symptom, faults, keys) }
   prove every scan in scans {
     every at: Key {
-      if scan.bits.has(at) != (scan.pressed == at) { accounts_for(faults, layout, scans, scan, at) }
+      if scan.read.has(at) != (scan.pressed == at) { accounts_for(faults, keys, scans, scan, at) }
     }
   } by {
     prove scan.shows(symptom_at(scan, at))
@@ -140,9 +139,9 @@ pub fn diagnose(layout: Grid, scans: [Scan]) -> List<Fault> uses nothing {
   faults
 }
 
-spec fn is_reported(symptom: Symptom, faults: [Fault], layout: Grid) -> Bool {
+spec fn is_reported(symptom: Symptom, faults: [Fault], keys: [Key]) -> Bool {
   match symptom {
-    :closed(at) => names_closed(faults, layout, at)
+    :closed(at) => names_closed(faults, keys, at)
     :silent(key) => names_silent(faults, key)
     :row_echo(pressed, at) | :column_echo(pressed, at) | :stray(pressed, at) =>
       names_join(faults, pressed, at)

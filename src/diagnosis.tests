@@ -7,7 +7,7 @@ const full = "11111/11111/11111/11111"
 
 fn faults_of(defects: [Defect], layout: Str = full) -> List<Fault> {
   circuit = Circuit(layout, defects)
-  diagnose(circuit.layout, circuit.scans())
+  diagnose(circuit.layout.keys(), circuit.scans())
 }
 
 test "a good board has no faults, even with gaps in its matrix" {
@@ -50,8 +50,8 @@ test "a row that touches a column where there's no key isn't called a stuck swit
 
 test "one stray reading is a fault" {
   var scans = Circuit("11/11", []).scans()
-  scans[1].bits = grid("10/01")
-  expect diagnose(grid("11/11"), scans) == [:unexplained(key(1, 1))]
+  scans[1].read = grid("10/01").keys()
+  expect diagnose(grid("11/11").keys(), scans) == [:unexplained(key(1, 1))]
 }
 
 fn open_row(row: Size, first: Size = 0) -> Fault {
@@ -115,7 +115,7 @@ test "a short that no scan can show is reported as the stuck switches that would
     columns + stuck + [:pads_touch(key(1, 0)), :pads_touch(key(1, 2))],
   )
   expect shorted.scans() == twin.scans()
-  expect diagnose(shorted.layout, shorted.scans()).all(fault => fault.is_planted(twin))
+  expect diagnose(shorted.layout.keys(), shorted.scans()).all(fault => fault.is_planted(twin))
 }
 
 // The rest plants any mix of defects on a small board.
@@ -144,7 +144,7 @@ fn plant(plan: Plan) -> Circuit {
 
 // No press can show a short if every key on its traces is cut off, or reads when idle anyway.
 fn is_on_hidden_short(circuit: Circuit, at: Key) -> Bool {
-  idle = circuit.scan(none).bits
+  idle = circuit.scan(none).read
   telling =
     circuit.layout.keys().filter(other => not idle.has(other) and not circuit.is_cut_off(other))
   circuit.defects.any(defect => match defect {
@@ -174,7 +174,7 @@ fn Fault.is_planted(self, circuit: Circuit) -> Bool {
 
 test "a board fails if anything was planted, and only for what was" (plan: Plan) {
   circuit = plant(plan)
-  faults = diagnose(circuit.layout, circuit.scans())
+  faults = diagnose(circuit.layout.keys(), circuit.scans())
   expect faults.is_empty() == circuit.defects.is_empty()
   for fault in faults { expect fault.is_planted(circuit) }
 }
@@ -186,11 +186,11 @@ test "a board is judged as the robot leaves it" (plan: Plan, sticky: Crossings) 
   for (row, column) in sticky { circuit.defects.push(:pads_stick(key(row, column))) }
   var fixture = SimulatedFixture { circuits: [circuit] }
   scans = with Fixture = edit fixture { walk(circuit.layout) }
-  faults = diagnose(circuit.layout, scans)
+  faults = diagnose(circuit.layout.keys(), scans)
 
   walked = fixture.circuits[0]
   for fault in faults { expect fault.is_planted(walked) }
-  for closed in walked.scan(none).bits.keys() {
+  for closed in walked.scan(none).read {
     expect faults.any(fault => fault is :stuck(suspects) and suspects.has(closed))
   }
 }
@@ -215,10 +215,10 @@ fn share_a_net(nets: [List<Size>], a: Size, b: Size) -> Bool {
 test "every planted defect that a scan can show is named in full" (plan: Plan, gaps: Crossings) {
   var circuit = plant(plan)
   for (row, column) in gaps { circuit.layout.rows[row][column] = false }
-  faults = diagnose(circuit.layout, circuit.scans())
+  faults = diagnose(circuit.layout.keys(), circuit.scans())
 
   keys = circuit.layout.keys()
-  idle = circuit.scan(none).bits
+  idle = circuit.scan(none).read
   telling = keys.filter(at => not idle.has(at) and not circuit.is_cut_off(at))
   row_nets = nets(circuit.defects.filter_map(defect => {
     if defect is :rows_touch(a, b) { (a, b) } else { none }
@@ -256,7 +256,7 @@ fn silent_keys(fault: Fault) -> List<Key> {
 
 test "a trace is blamed for two or more silent keys, and never for one" (plan: Plan) {
   circuit = plant(plan)
-  faults = diagnose(circuit.layout, circuit.scans())
+  faults = diagnose(circuit.layout.keys(), circuit.scans())
   expect faults.all(fault => fault is not :open(:trace(_, [_])))
   lone = faults.filter(fault => fault is :open(:key(_))).flat_map(silent_keys)
   expect Set.of(lone.map(at => at.row)).size == lone.size

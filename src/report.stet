@@ -39,8 +39,7 @@ pub fn scans_text(scans: [Scan]) -> Text {
 
 fn scan_line(scan: Scan) -> Text {
   title = if scan.pressed is some(key) { "press {key_name(key)}" } else { "idle" }
-  read = scan.bits.keys()
-  "{title}: {if read.is_empty() { "nothing" } else { key_names(read) }}\n"
+  "{title}: {if scan.read.is_empty() { "nothing" } else { key_names(scan.read) }}\n"
 }
 
 fn describe(fault: Fault) -> Text {

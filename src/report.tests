@@ -55,5 +55,5 @@ test "a fault on a large board names every one of its rows, columns or keys" {
   ]
 
   bits = grid(("0".repeat(40) + "/").repeat(99) + "1".repeat(40))
-  expect scans_text([Scan { pressed: none, bits }]) == "idle: {named}\n"
+  expect scans_text([Scan { pressed: none, read: bits.keys() }]) == "idle: {named}\n"
 }

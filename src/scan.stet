@@ -7,8 +7,9 @@ pub data Key { row: Size, column: Size }
 // One bit for each crossing, a row at a time.
 pub data Grid { rows: List<List<Bool>> }
 
-// The columns that answered as each row was driven. An idle scan has no pressed key.
-pub data Scan { pressed: Key?, bits: Grid }
+// The crossings whose bits were set as each row was driven. That's all that is filed of a scan, so
+// nothing else may go into a diagnosis. An idle scan has no pressed key.
+pub data Scan { pressed: Key?, read: List<Key> }
 
 // One bit of a scan that is wrong.
 pub type Symptom =
@@ -38,19 +39,19 @@ pub fn Grid.keys(self) -> List<Key> {
 
 // The scan shows exactly the pressed key, or nothing when idle.
 pub spec fn Scan.is_right(self) -> Bool {
-  every key: Key { @bits.has(key) == (@pressed == key) }
+  every key: Key { @read.has(key) == (@pressed == key) }
 }
 
 pub spec fn Scan.shows(self, symptom: Symptom) -> Bool {
   match symptom {
-    :closed(at) => @pressed is none and @bits.has(at)
-    :silent(key) => @pressed == key and not @bits.has(key)
+    :closed(at) => @pressed is none and @read.has(at)
+    :silent(key) => @pressed == key and not @read.has(key)
     :row_echo(key, at) =>
-      @pressed == key and @bits.has(at) and at.row != key.row and at.column == key.column
+      @pressed == key and @read.has(at) and at.row != key.row and at.column == key.column
     :column_echo(key, at) =>
-      @pressed == key and @bits.has(at) and at.row == key.row and at.column != key.column
+      @pressed == key and @read.has(at) and at.row == key.row and at.column != key.column
     :stray(key, at) =>
-      @pressed == key and @bits.has(at) and at.row != key.row and at.column != key.column
+      @pressed == key and @read.has(at) and at.row != key.row and at.column != key.column
   }
 }
 
@@ -58,10 +59,9 @@ pub fn classify(scan: Scan) -> List<Symptom> uses nothing {
   claim result.is_empty() == scan.is_right()
   claim every symptom: Symptom { result.has(symptom) == scan.shows(symptom) }
 
-  read = scan.bits.keys()
-  pressed = scan.pressed else return read.map(at => Symptom.closed(at))
-  var symptoms = read.filter(at => at != pressed).map(at => extra_reading(pressed, at))
-  if not scan.bits.has(pressed) { symptoms.push(:silent(pressed)) }
+  pressed = scan.pressed else return scan.read.map(at => Symptom.closed(at))
+  var symptoms = scan.read.filter(at => at != pressed).map(at => extra_reading(pressed, at))
+  if not scan.read.has(pressed) { symptoms.push(:silent(pressed)) }
   symptoms
 }
 

@@ -46,7 +46,7 @@ pub fn test_board(board: Board, edit filer: Filer, limit: FileLimit) -> Verdict 
       and report_file.size <= limit
       and last walk(board.layout) returned scans
       and scans_file == fit(scans_text(scans), limit)
-      and report_file == fit(report_text(serial, diagnose(board.layout, scans)), limit)
+      and report_file == fit(report_text(serial, diagnose(board.layout.keys(), scans)), limit)
   }
 
   claim before Fixture.release(serial, _) { last Filer.file(_, serial) returned :ok(_) }
@@ -70,7 +70,7 @@ pub fn test_board(board: Board, edit filer: Filer, limit: FileLimit) -> Verdict 
   }
 
   scans = walk(board.layout)
-  faults = diagnose(board.layout, scans)
+  faults = diagnose(board.layout.keys(), scans)
   report = fit(report_text(board.serial, faults), limit)
   place = match filer.file(board.serial, fit(scans_text(scans), limit), report) {
     :ok(folder) => folder

@@ -55,9 +55,18 @@ fn take_scan(layout: Grid, pressed: Key?) -> Scan {
   }
 
   claim if succeeds {
-    result.bits.rows.size == layout.rows.size and every row, bits in result.bits.rows {
-      bits.size == layout.rows[row].size and Fixture.drive(row) returned :read(bits)
-    }
+    Fixture.drive.calls.size == layout.rows.size
+      and every at in result.read { at.row < layout.rows.size }
+      and every row, crossings in layout.rows {
+        any Fixture.drive(driven) returned reply {
+          driven == row
+            and reply is :read(bits)
+            and bits.size == crossings.size
+            and every column: Size {
+              result.read.has(Key { row, column }) == (column < bits.size and bits[column])
+            }
+        }
+      }
   }
 
   // No reading is refused for what it shows.
@@ -82,7 +91,7 @@ fn take_scan(layout: Grid, pressed: Key?) -> Scan {
     rows.push(bits)
   }
 
-  Scan { pressed, bits: Grid { rows } }
+  Scan { pressed, read: Grid { rows }.keys() }
 }
 
 fn hold(key: Key?) {
