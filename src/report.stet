@@ -38,7 +38,7 @@ pub fn scans_text(scans: [Scan]) -> Text {
 }
 
 fn scan_line(scan: Scan) -> Text {
-  title = if scan.pressed is some(key) { "press {key_name(key)}" } else { "idle" }
+  title = if scan.pressed is some(key) { "press {key.name()}" } else { "idle" }
   "{title}: {if scan.read.is_empty() { "nothing" } else { key_names(scan.read) }}\n"
 }
 
@@ -46,11 +46,11 @@ fn describe(fault: Fault) -> Text {
   match fault {
     :row_short(rows) => "row short: rows {numbers(rows)} are joined"
     :column_short(columns) => "column short: columns {numbers(columns)} are joined"
-    :stuck([key]) => "stuck switch: {key_name(key)} is closed with nothing pressed"
+    :stuck([key]) => "stuck switch: {key.name()} is closed with nothing pressed"
     :stuck(keys) =>
       "stuck switch: at least one of {key_names(keys)}, which a short makes read alike"
     :open(:trace(trace, keys)) => "open trace: {trace_name(trace)} doesn't reach {key_names(keys)}"
-    :open(:key(key)) => "open trace: {key_name(key)} doesn't read when pressed"
+    :open(:key(key)) => "open trace: {key.name()} doesn't read when pressed"
     :unexplained(at) => "unexplained: {trace_name(:row(at.row))} reached {trace_name(:column(at.column))} when it shouldn't"
   }
 }
@@ -64,6 +64,4 @@ fn trace_name(trace: Trace) -> Text {
 
 fn numbers(traces: [Size]) -> Text { traces.map(trace => "{trace + 1}").join(", ") }
 
-fn key_name(key: Key) -> Text { "R{key.row + 1}C{key.column + 1}" }
-
-fn key_names(keys: [Key]) -> Text { keys.map(key_name).join(" ") }
+fn key_names(keys: [Key]) -> Text { keys.map(key => key.name()).join(" ") }

@@ -4,6 +4,11 @@
 // shown.
 pub data Key { row: Size, column: Size }
 
+pub fn Key.name(self) -> Text { "R{@row + 1}C{@column + 1}" }
+
+// Reads the number of a row or a column, as it's shown.
+pub fn parse_position(digits: Str) -> Size? { Size.of((try digits.parse_digits(10)) - 1) }
+
 // One bit for each crossing, a row at a time.
 pub data Grid { rows: List<List<Bool>> }
 

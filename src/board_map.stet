@@ -1,0 +1,86 @@
+// A map of a board: the label that's printed by each key, and the order in which each trace reaches
+// its keys. README.md has the format.
+import ./opens { Trace }
+import ./scan { Key, parse_position }
+
+// One line of a map. Its keys are in order from the fixture's contact outward.
+pub data Branch { trace: Trace, keys: List<Key> }
+
+pub type BoardMap { pub readonly branches: List<Branch>, labels: Map<Key, Text> }
+
+pub data BadMap { reason: Text }
+
+// A line as it's written, before its labels have been placed.
+data Line { number: Int, trace: Trace, labels: List<Text> }
+
+pub fn BoardMap.parse(file: [u8]) -> BoardMap {
+  contents = file.strip_prefix("\u{feff}") else file
+  var lines = List<Line>()
+  for index, bytes in contents.lines() {
+    line = bytes.trim()
+    if not line.is_empty() and not line.starts_with("#") { lines.push(parse_line(index + 1, line)) }
+  }
+
+  var rows = Map<Text, Size>(), columns = Map<Text, Size>()
+  for line in lines {
+    for label in line.labels {
+      (earlier, among) = match line.trace {
+        :row(row) => (rows.put(label, row), "rows")
+        :column(column) => (columns.put(label, column), "columns")
+      }
+
+      if earlier is not none {
+        fail bad_line(line.number, "{label} is among the {among} twice")
+      }
+    }
+  }
+
+  var branches = List<Branch>(), labels = Map<Key, Text>()
+  for line in lines {
+    var keys = List<Key>()
+    for label in line.labels {
+      row = rows.get(label) else fail bad_line(line.number, "{label} is in no row")
+      column = columns.get(label) else fail bad_line(line.number, "{label} is in no column")
+      key = Key { row, column }
+      if labels.put(key, label) is some(other) and other != label {
+        fail bad_line(line.number, "{other} and {label} are both at {key.name()}")
+      }
+
+      keys.push(key)
+    }
+
+    branches.push(Branch { trace: line.trace, keys })
+  }
+
+  if labels.is_empty() { fail BadMap { reason: "it has no keys" } }
+  BoardMap { branches, labels }
+}
+
+// Reads a line such as "row 2: D S A TAB".
+fn parse_line(number: Int, bytes: [u8]) -> Line {
+  (head, rest) = bytes.cut(':')
+  (some(trace), some(words)) = (parse_trace(head), rest)
+    else fail bad_line(number, "expected \"row N:\" or \"column N:\", with N counted from 1")
+
+  var labels = List<Text>()
+  for word in words.words() {
+    label = word.utf8() else fail bad_line(number, "{word.utf8_lossy()} isn't UTF-8")
+    if label.char_list().any(char => char.is_unsafe_to_print() or char.is_space()) {
+      fail bad_line(number, "{label} isn't one word of printable characters")
+    }
+
+    labels.push(label)
+  }
+
+  Line { number, trace, labels }
+}
+
+fn parse_trace(head: [u8]) -> Trace? {
+  match (try head.utf8()).words().list() {
+    ["row", digits] => :row(try parse_position(digits))
+    ["column", digits] => :column(try parse_position(digits))
+    else => none
+  }
+}
+
+fn bad_line(number: Int, problem: Str) -> BadMap { BadMap { reason: "line {number}: {problem}" } }
