@@ -13,6 +13,30 @@ pub data BadMap { reason: Text }
 // A line as it's written, before its labels have been placed.
 data Line { number: Int, trace: Trace, labels: List<Text> }
 
+pub spec fn BoardMap.has(self, key: Key) -> Bool { @labels.has(key) }
+
+// These keys are exactly the map's.
+pub spec fn BoardMap.fits(self, keys: [Key]) -> Bool {
+  every key: Key { keys.has(key) == @has(key) }
+}
+
+// Returns the first crossing, by row and then column, where only one of the two has a key.
+pub fn BoardMap.first_difference(self, keys: [Key]) -> Key? {
+  claim (result is none) == @fits(keys)
+  claim if result is some(first) {
+    keys.has(first) != @has(first) and every key: Key {
+      if key.row < first.row or (key.row == first.row and key.column < first.column) {
+        keys.has(key) == @has(key)
+      }
+    }
+  }
+
+  given = Set.of(keys)
+  extra = keys.filter(key => not @labels.has(key))
+  missing = @labels.keys().filter(key => not given.has(key))
+  (extra + missing).min()
+}
+
 pub fn BoardMap.parse(file: [u8]) -> BoardMap {
   contents = file.strip_prefix("\u{feff}") else file
   var lines = List<Line>()

@@ -1,12 +1,14 @@
 // These tests run the real main on a simulated network, and play the fixture's side line by line.
 import server/scenarios {
-  HostProcess, listen_at, run_command, start_command, write, write_bytes, close,
+  HostProcess, listen_at, run_command, start_command, write, write_bytes, write_file, close,
 }
+import ./sample_map { pad_text }
 
-fn with_shift(scene: fn(HostProcess)) {
+fn with_shift(scene: fn(HostProcess), options: Str = "") {
   scenarios.run(main, autostart: false, () => {
+    write_file("pad.map", pad_text)
     listen_at("fixture", 7000)
-    process = start_command("--fixture 127.0.0.1:7000 --reports reports")
+    process = start_command("--fixture 127.0.0.1:7000 --reports reports {options}")
     expect answer("") == "NEXT\n"
     scene(process)
   })
@@ -122,5 +124,29 @@ test "a fixture that can't be reached, and a limit that's too small" with scenar
     expect unreached.exit_code == 1 and unreached.stderr.contains("can't reach the fixture")
     too_small = run_command("{arguments} --max-file-bytes 511")
     expect too_small.exit_code == 2 and too_small.stderr.contains("must be at least 512")
+  })
+}
+
+test "the wrong board for the map is named, and the fixture is asked nothing more" with scenarios {
+  with_shift(options: "--map pad.map", scene: process => {
+    expect answer("BOARD KB-1 1111/1111/0111\n") == ""
+    expect process.wait_for_exit(1s) == 1
+    expect process.stdout() == ""
+    expect process.stderr()
+      == "matrix-short-finder: KB-1 stays in the fixture, as its keys differ from the map's at R3C1\n"
+  })
+}
+
+test "a map that can't be used is refused before the fixture is tried" with scenarios {
+  (file, reason) = each(
+    ("missing.map", `"missing.map": no such file or folder`),
+    ("bad.map", `line 1: A\x1b isn't one word of printable characters`),
+  )
+
+  scenarios.run(main, autostart: false, () => {
+    write_file("bad.map", "row 1: A\x1b\n")
+    refused = run_command("--fixture 127.0.0.1:7000 --reports reports --map {file}")
+    expect refused.exit_code == 2 and refused.stdout == ""
+    expect refused.stderr == "matrix-short-finder: can't use the map: {reason}\n"
   })
 }

@@ -4,6 +4,8 @@
 // shown.
 pub data Key { row: Size, column: Size }
 
+pub Key is Ordered  // By row, and then column.
+
 pub fn Key.name(self) -> Text { "R{@row + 1}C{@column + 1}" }
 
 // Reads the number of a row or a column, as it's shown.

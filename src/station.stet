@@ -1,22 +1,30 @@
 // Runs a shift: tests each board, files its report, and only then lets it go.
+import ./board_map { BoardMap }
 import ./diagnosis { diagnose }
 import ./filer { Filer }
 import ./fixture { Board, Fixture, Verdict, no_answer }
 import ./limit { FileLimit, fit }
 import ./report { report_text, scans_text }
+import ./scan { Key }
 import ./walk { walk }
 
 pub data NotFiled { serial: Text, reason: Text }
 
+// The board and the map differ at this crossing, and at none before it.
+pub data WrongBoard { serial: Text, at: Key }
+
 // Any failure ends the shift, since the board in the fixture can't be let go.
-pub fn run_shift(edit filer: Filer, limit: FileLimit) {
+pub fn run_shift(edit filer: Filer, limit: FileLimit, map: BoardMap?) {
   // A board is tested just as the fixture described it, so none of its keys is skipped.
-  claim before test_board(board, _, board_limit) {
-    last Fixture.next_board returned :clamped(offered) and board == offered and board_limit == limit
+  claim before test_board(board, _, board_limit, board_map) {
+    last Fixture.next_board returned :clamped(offered)
+      and board == offered
+      and board_limit == limit
+      and identical(board_map, map)
   }
 
   // A test that broke off isn't tried again, and no board is left untested.
-  claim before test_board(_, _, _) { test_board never failed }
+  claim before test_board(_, _, _, _) { test_board never failed }
   claim before Fixture.next_board { Fixture.next_board.calls.size == test_board.calls.size }
   claim if succeeds {
     test_board never failed and last Fixture.next_board returned :shift_over
@@ -29,7 +37,7 @@ pub fn run_shift(edit filer: Filer, limit: FileLimit) {
 
   var passed = 0, reworked = 0
   while next_board() is some(board) {
-    match test_board(board, edit filer, limit) {
+    match test_board(board, edit filer, limit, map) {
       :pass => passed += 1
       :rework => reworked += 1
     }
@@ -38,7 +46,7 @@ pub fn run_shift(edit filer: Filer, limit: FileLimit) {
   Console.print("shift over: {passed} passed, {reworked} sent to rework")
 }
 
-pub fn test_board(board: Board, edit filer: Filer, limit: FileLimit) -> Verdict {
+pub fn test_board(board: Board, edit filer: Filer, limit: FileLimit, map: BoardMap?) -> Verdict {
   // What's filed is this board's own report, and it fits the limit.
   claim before Filer.file(_, serial, scans_file, report_file) {
     serial == board.serial
@@ -62,15 +70,27 @@ pub fn test_board(board: Board, edit filer: Filer, limit: FileLimit) -> Verdict 
 
   claim if succeeds { Fixture.release(board.serial, result) returned :done }
 
-  // A board is only held back if the fixture or the filer failed.
+  // A board that the map doesn't fit isn't touched, and gets no report and no verdict.
+  claim if is_wrong_board(board, map) {
+    fails WrongBoard
+      and Fixture.hold never called
+      and Filer.file never called
+      and Fixture.release never called
+  }
+
+  // Any other is only held back if the fixture or the filer failed.
   claim if fails {
-    walk.walk failed
+    is_wrong_board(board, map)
+      or walk.walk failed
       or (last Filer.file returned filed and filed is not :ok(_))
       or (last Fixture.release returned released and released is not :done)
   }
 
+  keys = board.layout.keys()
+  if map?.first_difference(keys) is some(at) { fail WrongBoard { serial: board.serial, at } }
+
   scans = walk(board.layout)
-  faults = diagnose(board.layout.keys(), scans)
+  faults = diagnose(keys, scans)
   report = fit(report_text(board.serial, faults), limit)
   place = match filer.file(board.serial, fit(scans_text(scans), limit), report) {
     :ok(folder) => folder
@@ -88,6 +108,10 @@ pub fn test_board(board: Board, edit filer: Filer, limit: FileLimit) -> Verdict 
     :failed(e) => fail e
     :timed_out | :canceled | :malformed | :cut_short(_) => fail no_answer()
   }
+}
+
+spec fn is_wrong_board(board: Board, map: BoardMap?) -> Bool {
+  map is some(given) and any key: Key { board.layout.has(key) != given.has(key) }
 }
 
 fn next_board() -> Board? {

@@ -5,6 +5,7 @@ import system { FakeStdout }
 import ./circuit { Circuit, Defect, key }
 import ./filer { Filing }
 import ./fixture { FixtureError }
+import ./sample_map { pad, pad_layout }
 import ./simulated_fixture { SimulatedFixture }
 
 fn three_boards() -> List<Circuit> {
@@ -17,9 +18,9 @@ fn three_boards() -> List<Circuit> {
 
 with Fixture = SimulatedFixture { circuits: three_boards() }, Stdout, Console = FakeStdout.new()
 
-fn shift(max_folder_bytes: Int = 1 << 20) {
+fn shift(max_folder_bytes: Int = 1 << 20, map: BoardMap? = none) {
   var filer = Filer.open(grants.writable("reports"), 512, max_folder_bytes)
-  run_shift(edit filer, 512)
+  run_shift(edit filer, 512, map)
 }
 
 test "each board's report is filed before it's released" {
@@ -99,4 +100,32 @@ test "a badly shorted board's files are cut, say so, and keep the verdict" {
   }
 
   expect Fixture.released == [:rework]
+}
+
+test "a board that the map doesn't fit stops the shift untouched, at the first difference" {
+  (layout, at) = each(
+    ("1111/1111/0111", key(2, 0)),
+    ("1111/1111", key(2, 0)),
+    ("111/111/111", key(0, 3)),
+    ("1111/1111/1111/0010", key(3, 2)),
+    ("11110/11111/01110", key(1, 4)),
+    ("11110/10110/11111", key(1, 1)),
+  )
+
+  Fixture.circuits = [Circuit(layout, [])]
+  expect shift(map: pad()) fails WrongBoard { serial: "KB-1", at: found } and found == at
+  expect Fixture.hold never called and Fixture.drive never called
+  expect Filer.file never called and Fixture.release never called
+  expect Stdout.out == ""
+}
+
+test "rows and columns without keys don't matter to the map, and each board is checked" {
+  Fixture.circuits = [
+    Circuit(pad_layout, []),
+    Circuit("11110/11110/11110/00000", []),
+    Circuit("11110/11110/11110/00001", []),
+  ]
+
+  expect shift(map: pad()) fails WrongBoard { serial: "KB-3", .. }
+  expect Fixture.released == [:pass, :pass]
 }
