@@ -20,6 +20,8 @@ pub spec fn BoardMap.fits(self, keys: [Key]) -> Bool {
   every key: Key { keys.has(key) == @has(key) }
 }
 
+pub fn BoardMap.label(self, key: Key) -> Text? { @labels.get(key) }
+
 // Returns the first crossing, by row and then column, where only one of the two has a key.
 pub fn BoardMap.first_difference(self, keys: [Key]) -> Key? {
   claim (result is none) == @fits(keys)

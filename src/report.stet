@@ -1,24 +1,25 @@
 // Words a board's report and its scans.
+import ./board_map { BoardMap }
 import ./diagnosis { Fault }
 import ./opens { Trace }
 import ./scan { Key, Scan }
 
 // The verdict comes first, so that it's still there if the report is cut.
-pub fn report_text(serial: Str, faults: [Fault]) -> Text {
+pub fn report_text(serial: Str, faults: [Fault], map: BoardMap? = none) -> Text {
   claim result.starts_with(if faults.is_empty() { "PASS {serial}\n" } else { "FAIL {serial}: " })
-  claim every fault in faults { result.contains(fault_line(fault)) }
+  claim every fault in faults { result.contains(fault_line(fault, map)) }
 
   // Those lines leave no room for a fault that wasn't found.
   claim result.size
     == if faults.is_empty() {
       "PASS {serial}\n".size
     } else {
-      heading(serial, faults.size).size + faults.sum(fault => fault_line(fault).size)
+      heading(serial, faults.size).size + faults.sum(fault => fault_line(fault, map).size)
     }
 
   if faults.is_empty() { return "PASS {serial}\n" }
   var text = heading(serial, faults.size)
-  for fault in faults { text.add(fault_line(fault)) }
+  for fault in faults { text.add(fault_line(fault, map)) }
   text
 }
 
@@ -26,9 +27,9 @@ fn heading(serial: Str, count: Size) -> Text {
   "FAIL {serial}: {count.with_noun("fault", "faults")}\n"
 }
 
-fn fault_line(fault: Fault) -> Text { "  {describe(fault)}\n" }
+fn fault_line(fault: Fault, map: BoardMap?) -> Text { "  {describe(fault, map)}\n" }
 
-// One line for each scan, with the crossings that read.
+// One line for each scan, with the crossings that read. A map never changes these.
 pub fn scans_text(scans: [Scan]) -> Text {
   claim every scan in scans { result.contains(scan_line(scan)) }
 
@@ -39,18 +40,19 @@ pub fn scans_text(scans: [Scan]) -> Text {
 
 fn scan_line(scan: Scan) -> Text {
   title = if scan.pressed is some(key) { "press {key.name()}" } else { "idle" }
-  "{title}: {if scan.read.is_empty() { "nothing" } else { key_names(scan.read) }}\n"
+  "{title}: {if scan.read.is_empty() { "nothing" } else { key_names(scan.read, none) }}\n"
 }
 
-fn describe(fault: Fault) -> Text {
+fn describe(fault: Fault, map: BoardMap?) -> Text {
   match fault {
     :row_short(rows) => "row short: rows {numbers(rows)} are joined"
     :column_short(columns) => "column short: columns {numbers(columns)} are joined"
-    :stuck([key]) => "stuck switch: {key.name()} is closed with nothing pressed"
+    :stuck([key]) => "stuck switch: {key_name(key, map)} is closed with nothing pressed"
     :stuck(keys) =>
-      "stuck switch: at least one of {key_names(keys)}, which a short makes read alike"
-    :open(:trace(trace, keys)) => "open trace: {trace_name(trace)} doesn't reach {key_names(keys)}"
-    :open(:key(key)) => "open trace: {key.name()} doesn't read when pressed"
+      "stuck switch: at least one of {key_names(keys, map)}, which a short makes read alike"
+    :open(:trace(trace, keys)) =>
+      "open trace: {trace_name(trace)} doesn't reach {key_names(keys, map)}"
+    :open(:key(key)) => "open trace: {key_name(key, map)} doesn't read when pressed"
     :unexplained(at) => "unexplained: {trace_name(:row(at.row))} reached {trace_name(:column(at.column))} when it shouldn't"
   }
 }
@@ -64,4 +66,6 @@ fn trace_name(trace: Trace) -> Text {
 
 fn numbers(traces: [Size]) -> Text { traces.map(trace => "{trace + 1}").join(", ") }
 
-fn key_names(keys: [Key]) -> Text { keys.map(key => key.name()).join(" ") }
+fn key_name(key: Key, map: BoardMap?) -> Text { map?.label(key) else key.name() }
+
+fn key_names(keys: [Key], map: BoardMap?) -> Text { keys.map(key => key_name(key, map)).join(" ") }

@@ -1,4 +1,5 @@
 import ./circuit { Circuit, grid, key }
+import ./sample_map { pad }
 
 expect report_text("KB-1", []) == "PASS KB-1\n"
 
@@ -24,6 +25,27 @@ test "each kind of fault has its own line, with rows and columns counted from 1"
     "  stuck switch: R2C4 is closed with nothing pressed",
     "  stuck switch: at least one of R1C5 R3C5, which a short makes read alike",
     "  unexplained: row 5 reached column 8 when it shouldn't",
+  ]
+}
+
+test "with a map, keys have their labels, and rows and columns keep their numbers" {
+  faults: [Fault] = [
+    :row_short([0, 2]),
+    :column_short([1, 2]),
+    :open(:key(key(1, 0))),
+    :stuck([key(1, 3)]),
+    :stuck([key(0, 0), key(2, 0)]),
+    :unexplained(key(0, 1)),
+  ]
+
+  expect report_text("KB-2", faults, pad()).lines() == [
+    "FAIL KB-2: 6 faults",
+    "  row short: rows 1, 3 are joined",
+    "  column short: columns 2, 3 are joined",
+    "  open trace: TAB doesn't read when pressed",
+    "  stuck switch: D is closed with nothing pressed",
+    "  stuck switch: at least one of ESC SHIFT, which a short makes read alike",
+    "  unexplained: row 1 reached column 2 when it shouldn't",
   ]
 }
 

@@ -129,3 +129,14 @@ test "rows and columns without keys don't matter to the map, and each board is c
   expect shift(map: pad()) fails WrongBoard { serial: "KB-3", .. }
   expect Fixture.released == [:pass, :pass]
 }
+
+test "a map names the keys in the report, and leaves the filed scans as they were" {
+  circuit = Circuit(pad_layout, [:pads_touch(key(0, 3))])
+  Fixture.circuits = [circuit]
+  shift(map: pad())
+  Fixture.circuits.push(circuit)
+  shift()
+  (mapped, plain) = (Filer.file.calls[0].args, Filer.file.calls[1].args)
+  expect mapped.report == "FAIL KB-1: 1 fault\n  stuck switch: E is closed with nothing pressed\n"
+  expect mapped.scans == plain.scans and mapped.scans.starts_with("idle: R1C4\n")
+}
