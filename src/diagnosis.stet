@@ -1,5 +1,7 @@
 // Works out a board's faults from the symptoms of all its scans.
-import ./opens { Open, find_opens }
+import ./board_map { BoardMap }
+import ./breaks { locate_breaks }
+import ./opens { Break, Open, find_opens }
 import ./scan { Key, Scan, Symptom, classify }
 import ./shorts { Bridge, Shorts, is_unsplit }
 
@@ -28,7 +30,9 @@ spec fn is_backed(fault: Fault, symptoms: [Symptom]) -> Bool {
       }
       and are_one_column_short(columns, symptoms)
     :stuck(suspects) => any key in suspects { symptoms.has(:closed(key)) }
-    :open(:trace(trace, silent)) => not silent.is_empty() and every key in silent {
+    :open(
+      :trace(trace, silent) | :broken(Break { trace, run: silent, .. })
+    ) => not silent.is_empty() and every key in silent {
       (trace == :row(key.row) or trace == :column(key.column)) and symptoms.has(:silent(key))
     }
     :open(:key(key)) => symptoms.has(:silent(key))
@@ -102,7 +106,7 @@ spec fn names_shorts_between(faults: [Fault], a: Key, b: Key) -> Bool {
 }
 
 // `keys` is every key of the board, by row and then column.
-pub fn diagnose(keys: [Key], scans: [Scan]) -> List<Fault> uses nothing {
+pub fn diagnose(keys: [Key], scans: [Scan], map: BoardMap? = none) -> List<Fault> uses nothing {
   claim result.is_empty() == every scan in scans { scan.is_right() }
   claim every fault in result { is_backed(fault, distinct_symptoms(scans)) }
 
@@ -117,7 +121,7 @@ pub fn diagnose(keys: [Key], scans: [Scan]) -> List<Fault> uses nothing {
   wiring = Wiring { rows: row_shorts(symptoms), columns: column_shorts(symptoms) }
   faults = wiring.rows.groups.map(rows => Fault.row_short(rows))
     + wiring.columns.groups.map(columns => Fault.column_short(columns))
-    + open_faults(keys, symptoms)
+    + open_faults(keys, symptoms, map)
     + extra_connections(keys, symptoms, wiring)
 
   // Each symptom reaches the faults, and each wrong bit is a symptom.
@@ -205,14 +209,20 @@ fn column_shorts(symptoms: [Symptom]) -> Shorts {
   Shorts.of(symptoms.filter_map(column_bridge))
 }
 
-fn open_faults(keys: [Key], symptoms: [Symptom]) -> List<Fault> {
+fn open_faults(keys: [Key], symptoms: [Symptom], map: BoardMap?) -> List<Fault> {
   claim result.is_empty() == every symptom in symptoms { symptom is not :silent(_) }
   claim every fault in result { is_backed(fault, symptoms) }
   claim every symptom in symptoms {
     if symptom is :silent(key) { names_silent(result, key) }
   }
 
-  find_opens(keys, symptoms.filter_map(silent_at)).map(open => Fault.open(open))
+  silent = symptoms.filter_map(silent_at)
+  opens = match map {
+    some(given) => locate_breaks(given.branches, silent)
+    none => find_opens(keys, silent)
+  }
+
+  opens.map(open => Fault.open(open))
 }
 
 // Returns the stuck switches, and the readings that neither they nor the shorts explain.

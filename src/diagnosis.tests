@@ -167,6 +167,7 @@ fn Fault.is_planted(self, circuit: Circuit) -> Bool {
     :stuck(suspects) =>
       suspects.any(at => defects.has(:pads_touch(at)) or is_on_hidden_short(circuit, at))
     :open(:trace(_, silent)) => silent.all(at => circuit.is_cut_off(at))
+    :open(:broken(found)) => found.run.all(at => circuit.is_cut_off(at))
     :open(:key(at)) => circuit.is_cut_off(at)
     :unexplained(_) => false
   }

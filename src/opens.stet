@@ -3,8 +3,13 @@ import ./scan { Key }
 
 pub type Trace = row(Size) | column(Size)
 
+// Where a branch of a trace is broken: after the key that it last reached, or else at its contact.
+// `run` is all of the keys beyond that, outward.
+pub data Break { trace: Trace, reached: Key?, run: List<Key> }
+
 pub type Open =
   | trace(Trace, silent: List<Key>)  // Several keys on one trace don't read.
+  | broken(Break)                    // The same, and a map says where the trace is broken.
   | key(Key)                         // One key doesn't, and no broken trace explains it.
 
 pub fn Trace.holds(self, key: Key) -> Bool {
@@ -16,7 +21,7 @@ pub fn Trace.holds(self, key: Key) -> Bool {
 
 pub spec fn Open.is_among(self, silent: [Key]) -> Bool {
   match self {
-    :trace(trace, keys) => not keys.is_empty()
+    :trace(trace, keys) | :broken(Break { trace, run: keys, .. }) => not keys.is_empty()
       and every key in keys { trace.holds(key) and silent.has(key) }
     :key(key) => silent.has(key)
   }
@@ -24,7 +29,7 @@ pub spec fn Open.is_among(self, silent: [Key]) -> Bool {
 
 pub spec fn Open.names(self, key: Key) -> Bool {
   match self {
-    :trace(_, keys) => keys.has(key)
+    :trace(_, keys) | :broken(Break { run: keys, .. }) => keys.has(key)
     :key(named) => named == key
   }
 }

@@ -1,7 +1,7 @@
 // Words a board's report and its scans.
 import ./board_map { BoardMap }
 import ./diagnosis { Fault }
-import ./opens { Trace }
+import ./opens { Break, Trace }
 import ./scan { Key, Scan }
 
 // The verdict comes first, so that it's still there if the report is cut.
@@ -52,9 +52,17 @@ fn describe(fault: Fault, map: BoardMap?) -> Text {
       "stuck switch: at least one of {key_names(keys, map)}, which a short makes read alike"
     :open(:trace(trace, keys)) =>
       "open trace: {trace_name(trace)} doesn't reach {key_names(keys, map)}"
+    :open(:broken(found)) => describe_break(found, map)
     :open(:key(key)) => "open trace: {key_name(key, map)} doesn't read when pressed"
     :unexplained(at) => "unexplained: {trace_name(:row(at.row))} reached {trace_name(:column(at.column))} when it shouldn't"
   }
+}
+
+fn describe_break(found: Break, map: BoardMap?) -> Text {
+  near = if found.reached is some(key) { key_name(key, map) } else { "its contact" }
+  place = "between {near} and {key_name(found.run[0], map)}"
+  beyond = key_names(found.run, map)
+  "open trace: {trace_name(found.trace)} is broken {place}, and doesn't reach {beyond}"
 }
 
 fn trace_name(trace: Trace) -> Text {

@@ -1,6 +1,8 @@
-// A map of a small board, with a row that's fed from its last column and a row that forks.
+// Maps for the tests.
 import ./board_map { BoardMap }
+import ./scan { Key }
 
+// A small board, with a row that's fed from its last column and a row that forks.
 pub const pad_layout = "1111/1111/1111"
 
 pub const pad_text = """
@@ -18,3 +20,45 @@ pub const pad_text = """
   """
 
 pub fn pad() -> BoardMap { BoardMap.parse(pad_text) }
+
+// Any map of up to four rows and columns, with gaps and forks, and its lines in any order.
+pub data DrawnMap { crossings: [DrawnCrossing; 16], line_ranks: [u8; 16] }
+
+pub data DrawnCrossing { is_gap: (Bool, Bool), on_row: DrawnPlace, on_column: DrawnPlace }
+pub data DrawnPlace { is_on_fork: (Bool, Bool), distance: u8 }
+
+// Only one crossing in four is a gap, and one always has a key.
+fn DrawnMap.has_key(self, at: Size) -> Bool { at == 5 or @crossings[at].is_gap != (true, true) }
+
+pub fn DrawnMap.layout(self) -> Text {
+  List
+    .filled_by(16, at => if @has_key(at) { "1" } else { "0" })
+    .chunks(4)
+    .map(row => row.join(""))
+    .join("/")
+}
+
+// These sort the other way from their keys.
+pub fn label_at(key: Key) -> Text { "K{99 - key.row * 4 - key.column}" }
+
+// Each line's trace, such as "row 2", and its labels.
+pub fn DrawnMap.lines(self) -> List<(Text, List<Text>)> {
+  crossings: List<Size> = List.filled_by(16, at => at)
+  crossings.sorted_by(line => @line_ranks[line]).map(line => {
+    (is_row, trace, is_fork) = (line < 8, line % 4, line % 8 >= 4)
+    places = @crossings.map(crossing => if is_row { crossing.on_row } else { crossing.on_column })
+    on_line = crossings.filter(at => {
+      @has_key(at)
+        and trace == (if is_row { at / 4 } else { at % 4 })
+        and is_fork == (places[at].is_on_fork == (true, true))
+    })
+
+    outward = on_line.sorted_by(at => places[at].distance)
+    name = "{if is_row { "row" } else { "column" }} {trace + 1}"
+    (name, outward.map(at => label_at(Key { row: at / 4, column: at % 4 })))
+  })
+}
+
+pub fn DrawnMap.map(self) -> BoardMap {
+  BoardMap.parse(@lines().map(((trace, labels)) => "{trace}: {labels.join(" ")}\n").join(""))
+}

@@ -54,7 +54,8 @@ pub fn test_board(board: Board, edit filer: Filer, limit: FileLimit, map: BoardM
       and report_file.size <= limit
       and last walk(board.layout) returned scans
       and scans_file == fit(scans_text(scans), limit)
-      and report_file == fit(report_text(serial, diagnose(board.layout.keys(), scans), map), limit)
+      and report_file
+        == fit(report_text(serial, diagnose(board.layout.keys(), scans, map), map), limit)
   }
 
   claim before Fixture.release(serial, _) { last Filer.file(_, serial) returned :ok(_) }
@@ -90,7 +91,7 @@ pub fn test_board(board: Board, edit filer: Filer, limit: FileLimit, map: BoardM
   if map?.first_difference(keys) is some(at) { fail WrongBoard { serial: board.serial, at } }
 
   scans = walk(board.layout)
-  faults = diagnose(keys, scans)
+  faults = diagnose(keys, scans, map)
   report = fit(report_text(board.serial, faults, map), limit)
   place = match filer.file(board.serial, fit(scans_text(scans), limit), report) {
     :ok(folder) => folder

@@ -1,0 +1,96 @@
+import ./board_map { BoardMap }
+import ./circuit { Circuit, Defect, grid, key }
+import ./diagnosis { diagnose }
+import ./report { report_text }
+import ./sample_map { DrawnMap, pad, pad_layout }
+
+// The report's lines on open traces, for a board on which just these keys are silent.
+fn reported(map: BoardMap, layout: Str, silent: [Key]) -> List<Text> {
+  circuit = Circuit(layout, silent.map(at => Defect.pad_lifted(at)))
+  report = report_text("KB-1", diagnose(circuit.layout.keys(), circuit.scans(), map), map)
+  report.lines()[1..].map(line => copy line.trim_prefix("  open trace: "))
+}
+
+fn on_pad(silent: Str, map: BoardMap = pad()) -> List<Text> {
+  labels = silent.words().list()
+  keys = grid(pad_layout).keys().filter(at => map.label(at) is some(label) and labels.has(label))
+  reported(map, pad_layout, keys)
+}
+
+test "a break is placed after the last key that reads, or at the contact" {
+  expect on_pad("A TAB") == ["row 2 is broken between S and A, and doesn't reach A TAB"]
+  expect on_pad("X S W")
+    == ["column 3 is broken between its contact and X, and doesn't reach X S W"]
+}
+
+test "a trace isn't blamed for one key, nor for keys that come before one that reads" {
+  expect on_pad("E") == ["E doesn't read when pressed"]
+  expect on_pad("D S A") == ["A", "S", "D"].map(label => "{label} doesn't read when pressed")
+  expect on_pad("ESC W E")
+    == ["row 1 is broken between Q and W, and doesn't reach W E", "ESC doesn't read when pressed"]
+}
+
+test "each branch of a fork is broken by itself, and the earlier line wins a tie" {
+  expect on_pad("Z SHIFT X C") == [
+    "row 3 is broken between its contact and Z, and doesn't reach Z SHIFT",
+    "row 3 is broken between its contact and X, and doesn't reach X C",
+  ]
+
+  expect on_pad("S W E")
+    == ["row 1 is broken between Q and W, and doesn't reach W E", "S doesn't read when pressed"]
+
+  columns_first = BoardMap.parse(sample_map.pad_text.lines().reversed().join("\n"))
+  expect on_pad("S W E", columns_first)
+    == ["column 3 is broken between X and S, and doesn't reach S W", "E doesn't read when pressed"]
+}
+
+test "a run is listed whole, even if an earlier break explains part of it" {
+  expect on_pad("D S A TAB X W") == [
+    "row 2 is broken between its contact and D, and doesn't reach D S A TAB",
+    "column 3 is broken between its contact and X, and doesn't reach X S W",
+  ]
+}
+
+test "two lifted pads only get a trace blamed if they're the last two on a branch" {
+  keys = grid(pad_layout).keys()
+  pairs = keys.flat_map(a => keys.filter(b => a < b).map(b => [a, b]))
+  expect pairs.count(pair => reported(pad(), pad_layout, pair).size == 1) == pad().branches.size
+}
+
+// The ticket's rule, word for word. It works on labels, and shares nothing with locate_breaks.
+fn by_the_rule(lines: [(Text, List<Text>)], silent: [Text]) -> List<Text> {
+  var said = List<Text>(), left = copy silent
+  loop {
+    var most = 1, blamed: (Text, List<Text>)? = none
+    for (trace, labels) in lines {
+      var run = List<Text>(), before = "its contact"
+      for _, label in reverse labels {
+        if not silent.has(label) {
+          before = label
+          break
+        }
+
+        run.insert(0, label)
+      }
+
+      fresh = run.count(label => left.has(label))
+      if fresh > most {
+        most = fresh
+        place = "between {before} and {run[0]}"
+        blamed = ("{trace} is broken {place}, and doesn't reach {run.join(" ")}", run)
+      }
+    }
+
+    (words, explained) = blamed else break
+    said.push(words)
+    left.retain(label => not explained.has(label))
+  }
+
+  said + left.map(label => "{label} doesn't read when pressed")
+}
+
+test "any silent keys on any map are reported by the rule" (drawn: DrawnMap, dead: [Bool; 16]) {
+  silent = grid(drawn.layout()).keys().filter(at => dead[at.row * 4 + at.column])
+  expect reported(drawn.map(), drawn.layout(), silent)
+    == by_the_rule(drawn.lines(), silent.map(sample_map.label_at))
+}
