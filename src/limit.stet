@@ -25,3 +25,5 @@ pub fn fit(text: Str, limit: FileLimit) -> Text {
   kept = if room.bytes.find_last('\n') is some(line_end) { room[..line_end + 1] } else { "" }
   kept + cut_notice
 }
+
+pub fn was_cut(text: Str) -> Bool { text.contains(cut_notice.trim_end()) }

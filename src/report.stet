@@ -38,7 +38,7 @@ pub fn scans_text(scans: [Scan]) -> Text {
   text
 }
 
-fn scan_line(scan: Scan) -> Text {
+pub fn scan_line(scan: Scan) -> Text {
   title = if scan.pressed is some(key) { "press {key.name()}" } else { "idle" }
   "{title}: {if scan.read.is_empty() { "nothing" } else { key_names(scan.read, none) }}\n"
 }
