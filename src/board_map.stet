@@ -20,6 +20,9 @@ pub spec fn BoardMap.fits(self, keys: [Key]) -> Bool {
   every key: Key { keys.has(key) == @has(key) }
 }
 
+// By row, and then column.
+pub fn BoardMap.keys(self) -> List<Key> { @labels.keys().sorted() }
+
 pub fn BoardMap.label(self, key: Key) -> Text? { @labels.get(key) }
 
 // Returns the first crossing, by row and then column, where only one of the two has a key.

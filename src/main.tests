@@ -1,6 +1,7 @@
 // These tests run the real main on a simulated network, and play the fixture's side line by line.
 import server/scenarios {
-  HostProcess, listen_at, run_command, start_command, write, write_bytes, write_file, close,
+  CommandResult, HostProcess, listen_at, run_command, start_command, write, write_bytes, write_file,
+  close,
 }
 import ./sample_map { pad_text }
 
@@ -148,5 +149,118 @@ test "a map that can't be used is refused before the fixture is tried" with scen
     refused = run_command("--fixture 127.0.0.1:7000 --reports reports --map {file}")
     expect refused.exit_code == 2 and refused.stdout == ""
     expect refused.stderr == "matrix-short-finder: can't use the map: {reason}\n"
+  })
+}
+
+// The pad's filed scans, if the Nth press read as `presses[N]`.
+fn pad_scans(idle: Str, presses: Str) -> Text {
+  var text = "idle: {idle}\n"
+  for at, read in presses.split_text(", ").list() {
+    text.add("press R{at / 4 + 1}C{at % 4 + 1}: {read}\n")
+  }
+
+  text + "idle: {idle}\n"
+}
+
+fn good_scans() -> Text {
+  pad_scans("nothing", "R1C1, R1C2, R1C3, R1C4, R2C1, R2C2, R2C3, R2C4, R3C1, R3C2, R3C3, R3C4")
+}
+
+const explaining = "--map pad.map --explain P-1/1/scans.txt"
+
+fn with_files(scans: Str, map: Str, scene: fn()) {
+  scenarios.run(main, autostart: false, () => {
+    write_file("pad.map", map)
+    write_file("P-1/1/scans.txt", scans)
+    scene()
+  })
+}
+
+fn expect_explained(scans: Str, lines: [Str]) {
+  with_files(scans, pad_text, () => {
+    expect run_command(explaining)
+      == CommandResult { exit_code: 0, stdout: lines.join("\n") + "\n" }
+  })
+}
+
+fn expect_refused(arguments: Str, exit_code: Int, message: Str) {
+  refused = run_command(arguments)
+  expect refused.exit_code == exit_code and refused.stdout == ""
+  expect refused.stderr == "matrix-short-finder: {message}\n"
+}
+
+test "a good board's scans are explained as no faults" with scenarios {
+  expect_explained(good_scans(), ["no faults"])
+}
+
+test "a break and a stuck switch are explained" with scenarios {
+  presses = "R1C1 R1C4, R1C2 R1C4, R1C3 R1C4, R1C4, R1C4, R1C4, R1C4 R2C3, R1C4 R2C4, "
+    + "R1C4 R3C1, R1C4 R3C2, R1C4 R3C3, R1C4 R3C4"
+  expect_explained(pad_scans("R1C4", presses), [
+    "  open trace: row 2 is broken between S and A, and doesn't reach A TAB",
+    "  stuck switch: E is closed with nothing pressed",
+  ])
+}
+
+test "two lifted pads near the contact are explained as just that" with scenarios {
+  presses = "nothing, nothing, R1C3, R1C4, R2C1, R2C2, R2C3, R2C4, R3C1, R3C2, R3C3, R3C4"
+  expect_explained(pad_scans("nothing", presses), [
+    "  open trace: ESC doesn't read when pressed",
+    "  open trace: Q doesn't read when pressed",
+  ])
+}
+
+test "the longest run is explained first, and its keys count for no other" with scenarios {
+  presses =
+    "R1C1, R1C2, nothing, R1C4, R2C1, R2C2, nothing, R2C4, " + "nothing, nothing, nothing, nothing"
+  expect_explained(pad_scans("nothing", presses), [
+    "  open trace: column 3 is broken between its contact and X, and doesn't reach X S W",
+    "  open trace: row 3 is broken between its contact and Z, and doesn't reach Z SHIFT",
+    "  open trace: C doesn't read when pressed",
+  ])
+}
+
+test "a short is explained before two runs that tie" with scenarios {
+  presses = "R1C1 R1C2, R1C1 R1C2, nothing, nothing, R2C1 R2C2, R2C1 R2C2, nothing, R2C4, "
+    + "R3C1 R3C2, R3C1 R3C2, R3C3, R3C4"
+  expect_explained(pad_scans("nothing", presses), [
+    "  column short: columns 1, 2 are joined",
+    "  open trace: row 1 is broken between Q and W, and doesn't reach W E",
+    "  open trace: S doesn't read when pressed",
+  ])
+}
+
+test "scans that were cut aren't explained" with scenarios {
+  row = "R1C1 R1C2 R1C3 R2C1 R2C2 R2C3 R3C1 R3C2 R3C3, ".repeat(3) + "R1C4 R2C4 R3C4"
+  kept = pad_scans("nothing", "{row}, {row}")
+  cut = "{kept.trim_suffix("idle: nothing\n")}[CUT: the rest didn't fit within the size limit]\n"
+  with_files(cut, pad_text, () => {
+    expect_refused(explaining, 1, "can't explain the scans file: it was cut at the size limit")
+  })
+}
+
+test "scans that lack one of the map's keys aren't explained" with scenarios {
+  with_files(good_scans().replace("press R3C1: R3C1\n", ""), pad_text, () => {
+    reason = "the keys that it presses differ from the map's at R3C1"
+    expect_refused(explaining, 1, "can't explain the scans file: {reason}")
+  })
+}
+
+test "nothing is explained with a map that lacks a label's column" with scenarios {
+  with_files(good_scans(), pad_text.replace("TAB SHIFT", "TAB"), () => {
+    expect_refused(explaining, 2, "can't use the map: line 4: SHIFT is in no column")
+  })
+}
+
+test "--explain needs a map and a file, and a shift needs a fixture and a folder" with scenarios {
+  clash = "--explain can't be used with --fixture or --reports (see --help)"
+  with_files(good_scans(), pad_text, () => {
+    expect_refused("--explain P-1/1/scans.txt", 2, "--explain needs --map (see --help)")
+    expect_refused("{explaining} --fixture 127.0.0.1:7000", 2, clash)
+    expect_refused("{explaining} --reports reports", 2, clash)
+    expect_refused("--map pad.map", 2, "--fixture is needed (see --help)")
+    expect_refused("--fixture 127.0.0.1:7000", 2, "--reports is needed (see --help)")
+    missing = `can't read the scans file: "gone.txt": no such file or folder`
+    expect_refused("--map pad.map --explain gone.txt", 1, missing)
   })
 }

@@ -23,6 +23,14 @@ pub fn report_text(serial: Str, faults: [Fault], map: BoardMap? = none) -> Text 
   text
 }
 
+// A report's lines on its faults, with no verdict.
+pub fn explanation(faults: [Fault], map: BoardMap) -> Text {
+  if faults.is_empty() { return "no faults\n" }
+  var text = ""
+  for fault in faults { text.add(fault_line(fault, map)) }
+  text
+}
+
 fn heading(serial: Str, count: Size) -> Text {
   "FAIL {serial}: {count.with_noun("fault", "faults")}\n"
 }

@@ -1,0 +1,80 @@
+import grants
+import system { FakeStdout }
+import ./circuit { Circuit, Defect, key }
+import ./filer { Filer, Filing }
+import ./fixture { Fixture }
+import ./report { scans_text }
+import ./sample_map { DrawnMap, pad, pad_layout }
+import ./simulated_fixture { SimulatedFixture }
+import ./station { run_shift }
+
+with Fixture = SimulatedFixture {}, Stdout, Console = FakeStdout.new()
+
+// The board has a fifth row and a fifth column, which have no keys.
+type Line = Int where 0 <= it <= 4
+type Kind = Int where 0 <= it <= 6
+type Plan = List<(Kind, Line, Line)> where it.size <= 6
+
+fn defect(kind: Kind, a: Line, b: Line) -> Defect {
+  [
+    Defect.rows_touch(a, b),
+    :columns_touch(a, b),
+    :pads_touch(key(a, b)),
+    :pads_stick(key(a, b)),
+    :row_broken(a, b),
+    :column_broken(a, b),
+    :pad_lifted(key(a, b)),
+  ][kind]
+}
+
+test "a map keeps a board's verdict and scans, which explain as its shift reported" (
+  drawn: DrawnMap,
+  plan: Plan,
+) {
+  layout = drawn.layout().replace("/", "0/") + "0/00000"
+  circuit = Circuit(layout, plan.map(((kind, a, b)) => defect(kind, a, b)))
+  var filer = Filer.open(grants.writable("reports"), 65_536, 1 << 20)
+  for map in [some(drawn.map()), none] {
+    Fixture.circuits.push(circuit)
+    run_shift(edit filer, 65_536, map)
+  }
+
+  (mapped, plain) = (Filer.file.calls[0].args, Filer.file.calls[1].args)
+  expect Fixture.released[0] == Fixture.released[1] and mapped.scans == plain.scans
+  (verdict, faults) = mapped.report.cut('\n')
+  expect explain(drawn.map(), mapped.scans)
+    == if verdict == "PASS KB-1" { some("no faults\n") } else { faults }
+}
+
+fn good_scans() -> Text { scans_text(Circuit(pad_layout, []).scans()) }
+
+test "scans that press other keys than the map's are refused, at the first that differs" {
+  (lost, added, at) = each(
+    ("press R1C1: R1C1\n", "", "R1C1"),
+    ("press R3C4: R3C4\n", "press R3C4: R3C4\npress R10C1: R10C1\npress R4C2: R4C2\n", "R4C2"),
+    ("press R3C4: R3C4\n", "press R2C5: R2C5\n", "R2C5"),
+    ("press R1C3: R1C3\n", "press R2C5: R2C5\n", "R1C3"),
+  )
+
+  expect explain(pad(), good_scans().replace(lost, added)) fails BadScans { reason }
+    and reason == "the keys that it presses differ from the map's at {at}"
+}
+
+test "a second press, a press out of order and an idle scan in between are refused" {
+  (lost, added, line) = each(
+    ("press R1C2: R1C2\n", "press R1C2: R1C2\npress R1C2: nothing\n", 4),
+    ("press R3C4: R3C4\n", "press R3C4: R3C4\npress R3C4: nothing\n", 14),
+    ("press R1C1: R1C1\npress R1C2: R1C2\n", "press R1C2: R1C2\npress R1C1: R1C1\n", 2),
+    ("press R1C2: R1C2\n", "press R1C2: R1C2\nidle: nothing\n", 4),
+    ("press R3C4: R3C4\n", "press R3C4: R3C4\nidle: nothing\n", 14),
+  )
+
+  expect explain(pad(), good_scans().replace(lost, added)) fails BadScans { reason }
+    and reason == "line {line} isn't as a shift files it"
+}
+
+test "a row or a column with a huge number takes no room" {
+  far = "R5000000000C7000000000"
+  map = BoardMap.parse("row 5000000000: A\ncolumn 7000000000: A\n")
+  expect explain(map, "idle: nothing\npress {far}: {far}\nidle: nothing\n") == "no faults\n"
+}
