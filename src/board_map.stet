@@ -1,12 +1,17 @@
 // A map of a board: the label that's printed by each key, and the order in which each trace reaches
 // its keys. README.md has the format.
 import ./opens { Trace }
-import ./scan { Key, parse_position }
+import ./scan { Key, are_in_order, parse_position }
 
 // One line of a map. Its keys are in order from the fixture's contact outward.
 pub data Branch { trace: Trace, keys: List<Key> }
 
+pub spec fn Branch.is_on_its_trace(self) -> Bool {
+  every key in @keys { @trace.holds(key) }
+}
+
 pub type BoardMap { pub readonly branches: List<Branch>, labels: Map<Key, Text> }
+  claim every branch in @branches { branch.is_on_its_trace() }
 
 pub data BadMap { reason: Text }
 
@@ -21,7 +26,11 @@ pub spec fn BoardMap.fits(self, keys: [Key]) -> Bool {
 }
 
 // By row, and then column.
-pub fn BoardMap.keys(self) -> List<Key> { @labels.keys().sorted() }
+pub fn BoardMap.keys(self) -> List<Key> {
+  claim @fits(result) and are_in_order(result)
+
+  @labels.keys().sorted()
+}
 
 pub fn BoardMap.label(self, key: Key) -> Text? { @labels.get(key) }
 
@@ -50,26 +59,17 @@ pub fn BoardMap.parse(file: [u8]) -> BoardMap {
     if not line.is_empty() and not line.starts_with("#") { lines.push(parse_line(index + 1, line)) }
   }
 
-  var rows = Map<Text, Size>(), columns = Map<Text, Size>()
-  for line in lines {
-    for label in line.labels {
-      (earlier, among) = match line.trace {
-        :row(row) => (rows.put(label, row), "rows")
-        :column(column) => (columns.put(label, column), "columns")
-      }
-
-      if earlier is not none {
-        fail bad_line(line.number, "{label} is among the {among} twice")
-      }
-    }
-  }
-
+  places = Places.of(lines)
   var branches = List<Branch>(), labels = Map<Key, Text>()
   for line in lines {
+    invariant every branch in branches { branch.is_on_its_trace() }
+
     var keys = List<Key>()
     for label in line.labels {
-      row = rows.get(label) else fail bad_line(line.number, "{label} is in no row")
-      column = columns.get(label) else fail bad_line(line.number, "{label} is in no column")
+      invariant every key in keys { line.trace.holds(key) }
+
+      row = places.rows.get(label) else fail bad_line(line.number, "{label} is in no row")
+      column = places.columns.get(label) else fail bad_line(line.number, "{label} is in no column")
       key = Key { row, column }
       if labels.put(key, label) is some(other) and other != label {
         fail bad_line(line.number, "{other} and {label} are both at {key.name()}")
@@ -83,6 +83,47 @@ pub fn BoardMap.parse(file: [u8]) -> BoardMap {
 
   if labels.is_empty() { fail BadMap { reason: "it has no keys" } }
   BoardMap { branches, labels }
+}
+
+// The row and the column that each label is listed in.
+data Places { rows: Map<Text, Size>, columns: Map<Text, Size> }
+
+spec fn Places.has(self, label: Text, trace: Trace) -> Bool {
+  match trace {
+    :row(row) => @rows.get(label) == row
+    :column(column) => @columns.get(label) == column
+  }
+}
+
+spec fn Places.has_all(self, lines: [Line]) -> Bool {
+  every line in lines {
+    every label in line.labels { @has(label, line.trace) }
+  }
+}
+
+fn Places.of(lines: [Line]) -> Places {
+  claim if succeeds { result.has_all(lines) }
+
+  var places = Places { rows: Map(), columns: Map() }
+  for lines_done, line in lines {
+    invariant places.has_all(lines[..lines_done])
+
+    for done, label in line.labels {
+      invariant places.has_all(lines[..lines_done])
+      invariant every placed in line.labels[..done] { places.has(placed, line.trace) }
+
+      (earlier, among) = match line.trace {
+        :row(row) => (places.rows.put(label, row), "rows")
+        :column(column) => (places.columns.put(label, column), "columns")
+      }
+
+      if earlier is not none {
+        fail bad_line(line.number, "{label} is among the {among} twice")
+      }
+    }
+  }
+
+  places
 }
 
 // Reads a line such as "row 2: D S A TAB".

@@ -1,8 +1,8 @@
 // Works out a board's faults from the symptoms of all its scans.
 import ./board_map { BoardMap }
-import ./breaks { locate_breaks }
+import ./breaks { is_placed, locate_breaks }
 import ./opens { Break, Open, find_opens }
-import ./scan { Key, Scan, Symptom, classify }
+import ./scan { Key, Scan, Symptom, classify, press_each_key_once }
 import ./shorts { Bridge, Shorts, is_unsplit }
 
 pub type Fault =
@@ -117,12 +117,27 @@ pub fn diagnose(keys: [Key], scans: [Scan], map: BoardMap? = none) -> List<Fault
     }
   }
 
+  // Rework is never sent to look for a break in copper that carried a signal.
+  claim if map is some(given) and press_each_key_once(scans) {
+    every fault in result {
+      if fault is :open(:broken(found)) {
+        is_placed(found, given.branches) and every scan in scans {
+          every key in found.run { not (scan.pressed == key and scan.read.has(key)) }
+        }
+      }
+    }
+  }
+
   symptoms = distinct_symptoms(scans)
   wiring = Wiring { rows: row_shorts(symptoms), columns: column_shorts(symptoms) }
   faults = wiring.rows.groups.map(rows => Fault.row_short(rows))
     + wiring.columns.groups.map(columns => Fault.column_short(columns))
     + open_faults(keys, symptoms, map)
     + extra_connections(keys, symptoms, wiring)
+
+  prove every fault in faults {
+    if map is some(given) and fault is :open(:broken(found)) { is_placed(found, given.branches) }
+  }
 
   // Each symptom reaches the faults, and each wrong bit is a symptom.
   prove every rows in wiring.rows.groups { faults.has(:row_short(rows)) }
@@ -216,6 +231,10 @@ fn open_faults(keys: [Key], symptoms: [Symptom], map: BoardMap?) -> List<Fault> 
     if symptom is :silent(key) { names_silent(result, key) }
   }
 
+  claim every fault in result {
+    if map is some(given) and fault is :open(:broken(found)) { is_placed(found, given.branches) }
+  }
+
   silent = symptoms.filter_map(silent_at)
   opens = match map {
     some(given) => locate_breaks(given.branches, silent)
@@ -228,13 +247,13 @@ fn open_faults(keys: [Key], symptoms: [Symptom], map: BoardMap?) -> List<Fault> 
 // Returns the stuck switches, and the readings that neither they nor the shorts explain.
 fn extra_connections(keys: [Key], symptoms: [Symptom], wiring: Wiring) -> List<Fault> {
   claim every symptom in symptoms { is_covered(symptom, result, keys, wiring) }
-  claim every fault in result { is_backed(fault, symptoms) }
+  claim every fault in result { is_backed(fault, symptoms) and fault is not :open(_) }
 
   closed = Set.of(symptoms.filter_map(closed_at))
   var faults = List<Fault>()
   for done, symptom in symptoms {
     invariant every earlier in symptoms[..done] { is_covered(earlier, faults, keys, wiring) }
-    invariant every fault in faults { is_backed(fault, symptoms) }
+    invariant every fault in faults { is_backed(fault, symptoms) and fault is not :open(_) }
 
     match symptom {
       :closed(at) => {

@@ -3,8 +3,16 @@ import ./board_map { BoardMap }
 import ./diagnosis { diagnose }
 import ./filed_scans { BadScans, bad_line, parse_scans }
 import ./report { explanation }
+import ./scan { Key, press_each_key_once }
 
 pub fn explain(map: BoardMap, scans_file: Str) -> Text {
+  // Scans that don't press just the map's keys get no diagnosis.
+  claim before diagnose(keys, scans, _) {
+    map.fits(keys) and press_each_key_once(scans) and every key: Key {
+      map.has(key) == any scan in scans { scan.pressed == key }
+    }
+  }
+
   scans = parse_scans(scans_file)
   if map.first_difference(scans.filter_map(scan => scan.pressed)) is some(at) {
     fail BadScans { reason: "the keys that it presses differ from the map's at {at.name()}" }

@@ -25,6 +25,12 @@ pub fn report_text(serial: Str, faults: [Fault], map: BoardMap? = none) -> Text 
 
 // A report's lines on its faults, with no verdict.
 pub fn explanation(faults: [Fault], map: BoardMap) -> Text {
+  claim if faults.is_empty() {
+    result == "no faults\n"
+  } else {
+    result.bytes == faults.flat_map(fault => fault_line(fault, map).bytes)
+  }
+
   if faults.is_empty() { return "no faults\n" }
   var text = ""
   for fault in faults { text.add(fault_line(fault, map)) }

@@ -11,6 +11,12 @@ pub fn Key.name(self) -> Text { "R{@row + 1}C{@column + 1}" }
 // Reads the number of a row or a column, as it's shown.
 pub fn parse_position(digits: Str) -> Size? { Size.of((try digits.parse_digits(10)) - 1) }
 
+pub spec fn are_in_order(keys: [Key]) -> Bool {
+  every later in 0..keys.size {
+    every earlier in 0..later { keys[earlier] < keys[later] }
+  }
+}
+
 // One bit for each crossing, a row at a time.
 pub data Grid { rows: List<List<Bool>> }
 
@@ -33,6 +39,7 @@ pub fn Grid.has(self, key: Key) -> Bool {
 // Returns the crossings whose bits are set, a row at a time.
 pub fn Grid.keys(self) -> List<Key> {
   claim every key: Key { result.has(key) == @has(key) }
+  claim are_in_order(result)
 
   var keys = List<Key>()
   for row, bits in @rows {
@@ -47,6 +54,13 @@ pub fn Grid.keys(self) -> List<Key> {
 // The scan shows exactly the pressed key, or nothing when idle.
 pub spec fn Scan.is_right(self) -> Bool {
   every key: Key { @read.has(key) == (@pressed == key) }
+}
+
+// So no key is silent in one scan, and reads when pressed in another.
+pub spec fn press_each_key_once(scans: [Scan]) -> Bool {
+  every a in scans {
+    every b in scans { a == b or a.pressed is none or a.pressed != b.pressed }
+  }
 }
 
 pub spec fn Scan.shows(self, symptom: Symptom) -> Bool {

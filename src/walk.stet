@@ -1,6 +1,6 @@
 // The walking-ones test: scans a board idle, with each key pressed, and then idle again.
 import ./fixture { Fixture, FixtureError, no_answer }
-import ./scan { Grid, Key, Scan }
+import ./scan { Grid, Key, Scan, press_each_key_once }
 
 pub fn walk(layout: Grid) -> List<Scan> uses Fixture {
   claim if succeeds {
@@ -14,6 +14,8 @@ pub fn walk(layout: Grid) -> List<Scan> uses Fixture {
       }
     }
   }
+
+  claim if succeeds { press_each_key_once(result) }
 
   // A key can stick when it's pressed, and only an idle scan after that can show it.
   claim never uses Fixture except [take_scan]
@@ -57,16 +59,14 @@ fn take_scan(layout: Grid, pressed: Key?) -> Scan {
   claim if succeeds {
     Fixture.drive.calls.size == layout.rows.size
       and every at in result.read { at.row < layout.rows.size }
-      and every row, crossings in layout.rows {
-        any Fixture.drive(driven) returned reply {
-          driven == row
-            and reply is :read(bits)
-            and bits.size == crossings.size
-            and every column: Size {
-              result.read.has(Key { row, column }) == (column < bits.size and bits[column])
-            }
-        }
+  }
+
+  claim if succeeds {
+    every Fixture.drive(row) returned reply {
+      reply is :read(bits) and bits.size == layout.rows[row].size and every column: Size {
+        result.read.has(Key { row, column }) == (column < bits.size and bits[column])
       }
+    }
   }
 
   // No reading is refused for what it shows.
@@ -79,6 +79,13 @@ fn take_scan(layout: Grid, pressed: Key?) -> Scan {
   hold(pressed)
   var rows = List<List<Bool>>()
   for row, crossings in layout.rows {
+    invariant every Fixture.drive(driven) returned reply {
+      driven < rows.size
+        and reply is :read(bits)
+        and bits == rows[driven]
+        and bits.size == layout.rows[driven].size
+    }
+
     bits = drive(row)
 
     // A column that wasn't read could hide a short.
