@@ -3,6 +3,7 @@ import ./board_map { BoardMap }
 import ./diagnosis { Fault }
 import ./opens { Break, Trace }
 import ./scan { Key, Scan }
+import ./scans_format { file_of, line_of }
 
 // The verdict comes first, so that it's still there if the report is cut.
 pub fn report_text(serial: Str, faults: [Fault], map: BoardMap? = none) -> Text {
@@ -46,6 +47,7 @@ fn fault_line(fault: Fault, map: BoardMap?) -> Text { "  {describe(fault, map)}\
 // One line for each scan, with the crossings that read. A map never changes these.
 pub fn scans_text(scans: [Scan]) -> Text {
   claim every scan in scans { result.contains(scan_line(scan)) }
+  claim result.bytes == file_of(scans)
 
   var text = ""
   for scan in scans { text.add(scan_line(scan)) }
@@ -53,6 +55,8 @@ pub fn scans_text(scans: [Scan]) -> Text {
 }
 
 pub fn scan_line(scan: Scan) -> Text {
+  claim result.bytes == line_of(scan) + ['\n']
+
   title = if scan.pressed is some(key) { "press {key.name()}" } else { "idle" }
   "{title}: {if scan.read.is_empty() { "nothing" } else { key_names(scan.read, none) }}\n"
 }

@@ -56,6 +56,21 @@ pub spec fn Scan.is_right(self) -> Bool {
   every key: Key { @read.has(key) == (@pressed == key) }
 }
 
+// There's an idle scan at each end, and each scan's readings are in order.
+pub spec fn is_whole(scans: [Scan]) -> Bool {
+  scans.size >= 2
+    and scans[0].pressed is none
+    and scans[scans.size - 1].pressed is none
+    and every scan in scans { are_in_order(scan.read) }
+}
+
+// The scans that a shift takes of a board with these keys.
+pub spec fn is_walk(scans: [Scan], keys: [Key]) -> Bool {
+  is_whole(scans)
+    and scans.size == keys.size + 2
+    and every at, key in keys { scans[at + 1].pressed == key }
+}
+
 // So no key is silent in one scan, and reads when pressed in another.
 pub spec fn press_each_key_once(scans: [Scan]) -> Bool {
   every a in scans {

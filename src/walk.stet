@@ -1,6 +1,6 @@
 // The walking-ones test: scans a board idle, with each key pressed, and then idle again.
 import ./fixture { Fixture, FixtureError, no_answer }
-import ./scan { Grid, Key, Scan, press_each_key_once }
+import ./scan { Grid, Key, Scan, are_in_order, is_walk, press_each_key_once }
 
 pub fn walk(layout: Grid) -> List<Scan> uses Fixture {
   claim if succeeds {
@@ -15,7 +15,9 @@ pub fn walk(layout: Grid) -> List<Scan> uses Fixture {
     }
   }
 
-  claim if succeeds { press_each_key_once(result) }
+  claim if succeeds {
+    is_walk(result, layout.keys()) and press_each_key_once(result)
+  }
 
   // A key can stick when it's pressed, and only an idle scan after that can show it.
   claim never uses Fixture except [take_scan]
@@ -49,7 +51,7 @@ pub fn walk(layout: Grid) -> List<Scan> uses Fixture {
 }
 
 fn take_scan(layout: Grid, pressed: Key?) -> Scan {
-  claim if succeeds { result.pressed == pressed }
+  claim if succeeds { result.pressed == pressed and are_in_order(result.read) }
 
   // Each row is driven once, with just that key down, and the scan holds all that was read.
   claim before Fixture.drive(row) {
