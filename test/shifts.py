@@ -22,6 +22,22 @@ def shorted(serial, size):
     return Board(serial, "/".join(["1" * size] * size), joined_rows=lines, joined_columns=lines)
 
 
+def write_map(path, size):
+    """Maps a square board, whose rows are fed from the right and whose columns from the top."""
+    lines = range(1, size + 1)
+    Path(path).write_text(
+        "".join(f"row {r}: {' '.join(f'K{r}.{c}' for c in reversed(lines))}\n" for r in lines)
+        + "".join(f"column {c}: {' '.join(f'K{r}.{c}' for r in lines)}\n" for c in lines)
+    )
+    return path
+
+
+def explain(board_map, scans, *options):
+    command = [os.environ["PROGRAM"], "--map", board_map, "--explain", scans, *options]
+    done = subprocess.run(command, capture_output=True, text=True, timeout=60)
+    return done.returncode, done.stdout, done.stderr
+
+
 def space_taken(folder):
     return sum(
         BLOCK if path.is_dir() else math.ceil(path.stat().st_size / BLOCK) * BLOCK
@@ -247,6 +263,61 @@ class Shifts(unittest.TestCase):
             self.assertIn("another shift is filing there", second.stderr)
 
         self.assertEqual(self.shift(SAMPLES[:1], at_release=start_second), (0, ""))
+
+    def test_filed_scans_explain_as_their_shift_reported_and_no_file_is_written(self):
+        board_map = write_map("three.map", 3)
+        board = Board("KB-1", "1110/1110/1110", stuck={(3, 4), (1, 1)}, cut_off={(2, 1), (2, 2)})
+        self.assertEqual(self.shift([board], "--map", board_map), (0, ""))
+        faults = ("  open trace: row 2 is broken between K2.3 and K2.2, and doesn't reach K2.2 K2.1\n"
+                  "  stuck switch: K1.1 is closed with nothing pressed\n"
+                  "  unexplained: row 3 reached column 4 when it shouldn't\n")
+        self.assertEqual(self.released, [("REWORK", "FAIL KB-1: 3 faults\n" + faults)])
+        before = {path: path.lstat().st_mtime_ns for path in Path().rglob("*")}
+        self.assertEqual(explain(board_map, self.reports / "KB-1/1/scans.txt"), (0, faults, ""))
+        self.assertEqual({path: path.lstat().st_mtime_ns for path in Path().rglob("*")}, before)
+
+    def test_a_cut_report_is_explained_in_full_but_cut_scans_are_not(self):
+        Path("long.map").write_text(f"row 1: {'Ü' * 600}\ncolumn 1: {'Ü' * 600}\n", "utf-8")
+        limit = ["--max-file-bytes", "512"]
+        board = Board("KB-1", "1", stuck={(1, 1)})
+        self.assertEqual(self.shift([board], "--map", "long.map", *limit), (0, ""))
+        self.assertEqual(self.released, [("REWORK", "FAIL KB-1: 1 fault\n" + CUT_NOTICE)])
+        self.assertEqual(explain("long.map", self.reports / "KB-1/1/scans.txt", *limit),
+                         (0, f"  stuck switch: {'Ü' * 600} is closed with nothing pressed\n", ""))
+
+        self.assertEqual(self.shift([shorted("KB-2", 4)], *limit), (0, ""))
+        code, output, errors = explain(write_map("four.map", 4), self.reports / "KB-2/1/scans.txt")
+        self.assertEqual((code, output), (1, ""))
+        self.assertIn("it was cut", errors)
+
+    def test_the_wrong_board_stays_in_the_fixture_and_nothing_is_filed_for_it(self):
+        boards = [Board("KB-1", "11/11"), Board("KB-2", "11/01"), Board("KB-3", "11/11")]
+        code, errors = self.shift(boards, "--map", write_map("two.map", 2))
+        self.assertEqual((code, self.released), (1, [("PASS", "PASS KB-1\n")]))
+        self.assertRegex(errors, "KB-2 stays in the fixture.* R2C1")
+        self.assertEqual(os.listdir(self.reports), ["KB-1"])
+
+    def test_a_bad_map_is_refused_before_the_fixture_or_the_filed_reports_are_touched(self):
+        Path("bad.map").write_text("row 1: ESC\n")
+        (self.reports / ".incoming").mkdir(parents=True)  # A shift would clear this.
+        with listen(PORT) as listener:
+            done = subprocess.run(
+                [*self.command, "--map", "bad.map"], capture_output=True, text=True, timeout=60
+            )
+            listener.setblocking(False)
+            self.assertRaises(BlockingIOError, listener.accept)
+        self.assertEqual((done.returncode, done.stdout), (2, ""))
+        self.assertIn("ESC", done.stderr)
+        self.assertEqual(os.listdir(self.reports), [".incoming"])
+
+    def test_a_huge_dead_board_is_explained(self):
+        lines = range(1, 301)
+        presses = "".join(f"press R{r}C{c}: nothing\n" for r in lines for c in lines)
+        Path("dead.txt").write_text(f"idle: nothing\n{presses}idle: nothing\n")
+        self.assertEqual(explain(write_map("huge.map", 300), "dead.txt"), (0, "".join(
+            f"  open trace: row {r} is broken between its contact and K{r}.300, and doesn't reach "
+            f"{' '.join(f'K{r}.{c}' for c in reversed(lines))}\n" for r in lines
+        ), ""))
 
 
 unittest.main()
