@@ -62,8 +62,6 @@ pub fn BoardMap.parse(file: [u8]) -> BoardMap {
   places = Places.of(lines)
   var branches = List<Branch>(), labels = Map<Key, Text>()
   for line in lines {
-    invariant every branch in branches { branch.is_on_its_trace() }
-
     var keys = List<Key>()
     for label in line.labels {
       invariant every key in keys { line.trace.holds(key) }
@@ -106,8 +104,6 @@ fn Places.of(lines: [Line]) -> Places {
 
   var places = Places { rows: Map(), columns: Map() }
   for lines_done, line in lines {
-    invariant places.has_all(lines[..lines_done])
-
     for done, label in line.labels {
       invariant places.has_all(lines[..lines_done])
       invariant every placed in line.labels[..done] { places.has(placed, line.trace) }

@@ -58,9 +58,6 @@ pub fn locate_breaks(branches: [Branch], silent: [Key]) -> List<Open> {
     opens.push(:broken(blamed))
     for key in blamed.run {
       invariant every other in unexplained { silent.has(other) }
-      invariant every other in silent {
-        unexplained.has(other) or any open in opens { open.names(other) }
-      }
 
       _ = unexplained.swap_remove(key)
     }

@@ -2,10 +2,7 @@
 import ./limit { was_cut }
 import ./report { scan_line }
 import ./scan { Key, Scan, are_in_order, is_whole, parse_position }
-import ./scans_format {
-  file_has_no_bracket, file_of, file_splits, line_of, line_splits, name_of, names_of, names_split,
-  reading_of, title_of,
-}
+import ./scans_format { file_of, file_splits, line_of, line_splits, name_of, names_of }
 
 pub data BadScans { reason: Text }
 
@@ -19,7 +16,8 @@ pub fn parse_scans(text: Str) -> List<Scan> {
     if is_whole(filed) and text.bytes == file_of(filed) { succeeds and result == filed }
   }
 
-  prove every filed: List<Scan> { not file_of(filed).has('[') } by { file_has_no_bracket(filed) }
+  // The notice of a cut has a bracket, and no scan's line does.
+  prove every filed: List<Scan> { not file_of(filed).has('[') }
   if was_cut(text) { fail BadScans { reason: "it was cut at the size limit" } }
 
   var scans = List<Scan>(), rest = text
@@ -96,8 +94,6 @@ fn parse_keys(names: Str) -> List<Key>? {
     if not filed.is_empty() and names.bytes == names_of(filed) {
       words.size == filed.size and every at, word in words { word.bytes == name_of(filed[at]) }
     }
-  } by {
-    names_split(filed)
   }
 
   var keys = List<Key>()

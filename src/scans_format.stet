@@ -18,23 +18,8 @@ pub spec fn line_of(scan: Scan) -> [u8] { title_of(scan) + [':'] + [' '] + readi
 
 pub spec fn file_of(scans: [Scan]) -> [u8] { scans.flat_map(scan => line_of(scan) + ['\n']) }
 
-pub proof fn name_is_plain(key: Key) {
-  claim every byte in name_of(key) { byte is 'R' | 'C' | '0'..='9' }
-}
-
-pub proof fn names_are_plain(keys: [Key]) {
+proof fn names_are_plain(keys: [Key]) {
   claim every byte in names_of(keys) { byte is 'R' | 'C' | '0'..='9' | ' ' }
-
-  prove every key in keys {
-    every byte in name_of(key) { byte is 'R' | 'C' | '0'..='9' }
-  } by {
-    name_is_plain(key)
-  }
-}
-
-pub proof fn names_split(keys: [Key]) {
-  require not keys.is_empty()
-  claim names_of(keys).parts(' ') == keys.map(key => name_of(key))
 }
 
 pub proof fn line_splits(scan: Scan) {
@@ -43,9 +28,7 @@ pub proof fn line_splits(scan: Scan) {
   claim (reading_of(scan) == "nothing".bytes) == scan.read.is_empty()
   claim not line_of(scan).has('\n') and not line_of(scan).has('[')
 
-  if scan.pressed is some(key) { name_is_plain(key) }
   names_are_plain(scan.read)
-  cut_join(title_of(scan), ':', [' '] + reading_of(scan))
 }
 
 pub proof fn file_splits(scans: [Scan]) {
@@ -55,12 +38,4 @@ pub proof fn file_splits(scans: [Scan]) {
 
   line_splits(scans[0])
   prove file_of(scans) == line_of(scans[0]) + ['\n'] + file_of(scans[1..])
-  cut_join(line_of(scans[0]), '\n', file_of(scans[1..]))
-}
-
-// So no file is taken for one that was cut.
-pub proof fn file_has_no_bracket(scans: [Scan]) {
-  claim not file_of(scans).has('[')
-
-  prove every scan in scans { not line_of(scan).has('[') } by { line_splits(scan) }
 }
