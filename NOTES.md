@@ -55,5 +55,7 @@ None.
   that has a lost+found, use a folder below the top.
 - A test's number is one more than the highest in its board's folder, so it starts again from 1 once
   that folder has been moved away.
-- Only one shift at a time can file in a folder. The folder is made if it's missing. Links in its path
-  are followed once, when the shift starts.
+- Only one shift at a time can file in a folder. Links in its path are followed once, when the shift
+  starts.
+- The reports folder is made if it's missing, even if the options or the map are then refused. The
+  filer's sandbox does that before the program can look at them.
