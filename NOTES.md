@@ -2,7 +2,9 @@
 
 ## Open questions
 
-None.
+- If every key of a map is optional, is a board with no keys at all one of its variants? For now it
+  isn't a board, with or without a map, since it would pass with nothing pressed. The shift stops at
+  it, and `--explain` refuses scans that press no key.
 
 ## Rules that must always hold
 
@@ -18,8 +20,11 @@ None.
 7. The reports folder never grows past its limit, and nothing that was filed is overwritten.
 8. With a map, a trace is never said to be broken at a place beyond which a key on that branch read
    when pressed.
-9. A map never changes the verdict of a board that it fits, and one that it doesn't fit gets none.
+9. A map never changes the verdict of a board that it fits, and one that it doesn't fit gets none. So a
+   board that lacks a required key, or has one that the map doesn't, gets no verdict.
 10. Explaining a board's uncut scans gives the same faults as its shift did with that map.
+11. An optional key that's on the board is pressed and judged like any other.
+12. A board is never stopped or failed just for lacking an optional key.
 
 ## Other rules
 
@@ -38,6 +43,11 @@ None.
   The run with the most keys not yet explained is blamed, two at least, and the earlier line of the
   map on a tie, until there's none. Each is reported in that order, with its whole run. The other
   silent keys follow, by row and then column.
+- A key that the board lacks is never named in a fault. A run passes over it, so it doesn't end the run,
+  count toward its two keys or stand on either side of the break. A reading at its crossing is judged
+  like one at any other crossing with no key.
+- `--explain` takes the keys that a scans file presses to be the board's. So it can't tell an optional
+  key that the board lacked from one whose line was deleted from the file.
 - A map is UTF-8, except in its comments, and may begin with a byte-order mark. Spaces and tabs around
   its words don't matter, even before a #. A line may have no labels. Labels differ by case, and may
   hold a # or a colon. Of several mistakes, only one is named.
