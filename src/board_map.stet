@@ -1,5 +1,5 @@
-// A map of a board: the label that's printed by each key, and the order in which each trace reaches
-// its keys. README.md has the format.
+// A map of a board: the label that's printed by each key, the order in which each trace reaches its
+// keys, and which of them a board may lack. README.md has the format.
 import ./opens { Trace }
 import ./scan { Key, are_in_order, parse_position }
 
@@ -10,7 +10,11 @@ pub spec fn Branch.is_on_its_trace(self) -> Bool {
   every key in @keys { @trace.holds(key) }
 }
 
-pub type BoardMap { pub readonly branches: List<Branch>, labels: Map<Key, Text> }
+pub type BoardMap {
+  pub readonly branches: List<Branch>,
+  labels: Map<Key, Text>,
+  optional: Set<Key>,
+}
   claim every branch in @branches { branch.is_on_its_trace() }
 
 pub data BadMap { reason: Text }
@@ -53,10 +57,17 @@ pub fn BoardMap.first_difference(self, keys: [Key]) -> Key? {
 
 pub fn BoardMap.parse(file: [u8]) -> BoardMap {
   contents = file.strip_prefix("\u{feff}") else file
-  var lines = List<Line>()
+  var lines = List<Line>(), optional_labels = List<(Int, Text)>()
   for index, bytes in contents.lines() {
     line = bytes.trim()
-    if not line.is_empty() and not line.starts_with("#") { lines.push(parse_line(index + 1, line)) }
+    if line.is_empty() or line.starts_with("#") { continue }
+
+    number = index + 1
+    if line.cut(':') is (head, some(words)) and head.trim() == "optional" {
+      for label in parse_labels(number, words) { optional_labels.push((number, label)) }
+    } else {
+      lines.push(parse_line(number, line))
+    }
   }
 
   places = Places.of(lines)
@@ -66,9 +77,7 @@ pub fn BoardMap.parse(file: [u8]) -> BoardMap {
     for label in line.labels {
       invariant every key in keys { line.trace.holds(key) }
 
-      row = places.rows.get(label) else fail bad_line(line.number, "{label} is in no row")
-      column = places.columns.get(label) else fail bad_line(line.number, "{label} is in no column")
-      key = Key { row, column }
+      key = places.key_of(line.number, label)
       if labels.put(key, label) is some(other) and other != label {
         fail bad_line(line.number, "{other} and {label} are both at {key.name()}")
       }
@@ -79,8 +88,15 @@ pub fn BoardMap.parse(file: [u8]) -> BoardMap {
     branches.push(Branch { trace: line.trace, keys })
   }
 
+  var optional = Set<Key>()
+  for (number, label) in optional_labels {
+    key = places.key_of(number, label)
+    if optional.has(key) { fail bad_line(number, "{label} is listed as optional twice") }
+    optional.add(key)
+  }
+
   if labels.is_empty() { fail BadMap { reason: "it has no keys" } }
-  BoardMap { branches, labels }
+  BoardMap { branches, labels, optional }
 }
 
 // The row and the column that each label is listed in.
@@ -122,12 +138,25 @@ fn Places.of(lines: [Line]) -> Places {
   places
 }
 
+// `number` is the line to blame if the label has no place.
+fn Places.key_of(self, number: Int, label: Text) -> Key {
+  row = @rows.get(label) else fail bad_line(number, "{label} is in no row")
+  column = @columns.get(label) else fail bad_line(number, "{label} is in no column")
+  Key { row, column }
+}
+
 // Reads a line such as "row 2: D S A TAB".
 fn parse_line(number: Int, bytes: [u8]) -> Line {
   (head, rest) = bytes.cut(':')
-  (some(trace), some(words)) = (parse_trace(head), rest)
-    else fail bad_line(number, "expected \"row N:\" or \"column N:\", with N counted from 1")
+  (some(trace), some(words)) = (parse_trace(head), rest) else fail bad_line(
+    number,
+    `expected "row N:" or "column N:", with N counted from 1, or "optional:"`,
+  )
 
+  Line { number, trace, labels: parse_labels(number, words) }
+}
+
+fn parse_labels(number: Int, words: [u8]) -> List<Text> {
   var labels = List<Text>()
   for word in words.words() {
     label = word.utf8() else fail bad_line(number, "{word.utf8_lossy()} isn't UTF-8")
@@ -138,7 +167,7 @@ fn parse_line(number: Int, bytes: [u8]) -> Line {
     labels.push(label)
   }
 
-  Line { number, trace, labels }
+  labels
 }
 
 fn parse_trace(head: [u8]) -> Trace? {

@@ -27,7 +27,7 @@ test "line endings, spacing, comments and a byte-order mark don't change a map" 
 }
 
 test "any printable word is a label" {
-  label = each("#", ":", "a", "row", "R9C9", "nothing", "Ü", "←")
+  label = each("#", ":", "a", "row", "R9C9", "nothing", "optional:", "Ü", "←")
   map = BoardMap.parse("column 7: {label}\nrow 3: A {label}\ncolumn 2: A\nrow 4:\n")
   expect map.labels == Map.of_pairs([(key(2, 1), "A"), (key(2, 6), copy label)])
 }
@@ -67,12 +67,44 @@ test "a line that gives no trace is named, counting the lines that are skipped" 
     "row 1 2: A",
     "col 1: A",
     "row 99999999999999999999: A",
+    "optional",
+    "optional A",
+    "optional 1: A",
+    "Optional: A",
   )
 
   expect refusal("# Pad\n\n{line}\ncolumn 1: A\n")
-    == `line 3: expected "row N:" or "column N:", with N counted from 1`
+    == `line 3: expected "row N:" or "column N:", with N counted from 1, or "optional:"`
+}
+
+test "optional keys may be listed on any lines, anywhere, and change nothing else" {
+  map = BoardMap.parse(
+    each(
+      "{pad_text}optional: TAB C",
+      "optional: C\noptional:\n{pad_text}optional: TAB\n",
+      pad_text.replace("row 3: X", " optional\t:C \t TAB\r\n# optional: Q\nrow 3: X"),
+    )
+  )
+
+  expect map == BoardMap { ..pad(), optional: Set.of([key(1, 0), key(2, 3)]) }
+}
+
+expect BoardMap.parse("optional:\n{pad_text}") == pad() and pad().optional.is_empty()
+
+test "an optional label that has no place, or is listed twice, is named" {
+  (file, reason) = each(
+    ("optional: A", "line 1: A is in no row"),
+    ("row 1: A\ncolumn 1: A\noptional: A a", "line 3: a is in no row"),
+    ("optional: B\nrow 1: A B\ncolumn 1: A", "line 2: B is in no column"),
+    ("optional: B\nrow 1: A\ncolumn 1: A B", "line 3: B is in no row"),
+    ("row 1: A\ncolumn 1: A\noptional: A A", "line 3: A is listed as optional twice"),
+    ("optional: A\nrow 1: A\ncolumn 1: A\noptional: A", "line 4: A is listed as optional twice"),
+    ("optional: A\x1bB", "line 1: A\x1bB isn't one word of printable characters"),
+  )
+
+  expect refusal(file) == reason
 }
 
 test "a map needs a key" {
-  expect refusal(each("", "# Pad\n\n", "row 1:\ncolumn 1:\n")) == "it has no keys"
+  expect refusal(each("", "# Pad\n\n", "row 1:\ncolumn 1:\n", "optional:\n")) == "it has no keys"
 }

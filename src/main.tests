@@ -252,6 +252,17 @@ test "nothing is explained with a map that lacks a label's column" with scenario
   })
 }
 
+test "nothing is explained if an optional label has no place, or is listed twice" with scenarios {
+  (lines, reason) = each(
+    ("optional: TAB F13\n", "line 12: F13 is in no row"),
+    ("optional: TAB C\noptional: TAB\n", "line 13: TAB is listed as optional twice"),
+  )
+
+  with_files(good_scans(), "{pad_text}\n{lines}", () => {
+    expect_refused(explaining, 2, "can't use the map: {reason}")
+  })
+}
+
 test "--explain needs a map and a file, and a shift needs a fixture and a folder" with scenarios {
   clash = "--explain can't be used with --fixture or --reports (see --help)"
   with_files(good_scans(), pad_text, () => {
