@@ -38,6 +38,20 @@ pub fn BoardMap.keys(self) -> List<Key> {
 
 pub fn BoardMap.label(self, key: Key) -> Text? { @labels.get(key) }
 
+// The branches as they run on a board that has just these keys. They pass over any that it lacks.
+pub fn BoardMap.branches_through(self, keys: [Key]) -> List<Branch> {
+  claim result.size == @branches.size and every at, branch in @branches {
+    result[at].trace == branch.trace and result[at].keys == branch.keys.filter(key => keys.has(key))
+  }
+
+  claim every branch in result { branch.is_on_its_trace() }
+
+  given = Set.of(keys)
+  @branches.map(branch => {
+    Branch { trace: branch.trace, keys: branch.keys.filter(key => given.has(key)) }
+  })
+}
+
 // Returns the first crossing, by row and then column, where only one of the two has a key.
 pub fn BoardMap.first_difference(self, keys: [Key]) -> Key? {
   claim (result is none) == @fits(keys)

@@ -2,7 +2,7 @@ import ./board_map { BoardMap }
 import ./circuit { Circuit, Defect, grid, key }
 import ./diagnosis { diagnose }
 import ./report { report_text }
-import ./sample_map { DrawnMap, pad, pad_layout }
+import ./sample_map { DrawnMap, DrawnVariant, pad, pad_layout, pad_with_optional }
 
 // The report's lines on open traces, for a board on which just these keys are silent.
 fn reported(map: BoardMap, layout: Str, silent: [Key]) -> List<Text> {
@@ -11,10 +11,10 @@ fn reported(map: BoardMap, layout: Str, silent: [Key]) -> List<Text> {
   report.lines()[1..].map(line => copy line.trim_prefix("  open trace: "))
 }
 
-fn on_pad(silent: Str, map: BoardMap = pad()) -> List<Text> {
+fn on_pad(silent: Str, map: BoardMap = pad(), layout: Str = pad_layout) -> List<Text> {
   labels = silent.words().list()
-  keys = grid(pad_layout).keys().filter(at => map.label(at) is some(label) and labels.has(label))
-  reported(map, pad_layout, keys)
+  keys = grid(layout).keys().filter(at => map.label(at) is some(label) and labels.has(label))
+  reported(map, layout, keys)
 }
 
 test "a break is placed after the last key that reads, or at the contact" {
@@ -57,14 +57,35 @@ test "two lifted pads only get a trace blamed if they're the last two on a branc
   expect pairs.count(pair => reported(pad(), pad_layout, pair).size == 1) == pad().branches.size
 }
 
-// The ticket's rule, word for word. It works on labels, and shares nothing with locate_breaks.
-fn by_the_rule(lines: [(Text, List<Text>)], silent: [Text]) -> List<Text> {
+// Row 2 runs D S A TAB, from its last column to its first.
+test "a run passes over the keys that the board lacks, wherever they are" {
+  (row_2, silent, line) = each(
+    ("0111", "S A", "row 2 is broken between D and S, and doesn't reach S A"),
+    ("1011", "S TAB", "row 2 is broken between D and S, and doesn't reach S TAB"),
+    ("1101", "A TAB", "row 2 is broken between D and A, and doesn't reach A TAB"),
+    ("1100", "A TAB", "row 2 is broken between its contact and A, and doesn't reach A TAB"),
+    ("0111", "A", "A doesn't read when pressed"),
+    ("0000", "E", "E doesn't read when pressed"),
+  )
+
+  expect on_pad(silent, pad_with_optional("D S A TAB"), "1111/{row_2}/1111") == [copy line]
+}
+
+test "an optional key that's on the board ends a run, or is part of it, like any other" {
+  map = pad_with_optional("TAB")
+  expect on_pad("S A", map) == ["A doesn't read when pressed", "S doesn't read when pressed"]
+  expect on_pad("A TAB", map) == ["row 2 is broken between S and A, and doesn't reach A TAB"]
+}
+
+// The tickets' rule, word for word. It works on labels, and shares nothing with locate_breaks.
+fn by_the_rule(lines: [(Text, List<Text>)], silent: [Text], lacking: [Text] = []) -> List<Text> {
   var said = List<Text>(), left = copy silent
   loop {
     var most = 1, blamed: (Text, List<Text>)? = none
     for (trace, labels) in lines {
       var run = List<Text>(), before = "its contact"
       for _, label in reverse labels {
+        if lacking.has(label) { continue }
         if not silent.has(label) {
           before = label
           break
@@ -93,4 +114,18 @@ test "any silent keys on any map are reported by the rule" (drawn: DrawnMap, dea
   silent = grid(drawn.layout()).keys().filter(at => dead[at.row * 4 + at.column])
   expect reported(drawn.map(), drawn.layout(), silent)
     == by_the_rule(drawn.lines(), silent.map(sample_map.label_at))
+}
+
+test "any silent keys on any variant of a board are reported by the rule" (
+  drawn: DrawnVariant,
+  dead: [Bool; 16],
+) {
+  keys = grid(drawn.layout()).keys()
+  silent = keys.filter(at => dead[at.row * 4 + at.column])
+  lacking = grid(drawn.design.layout()).keys().filter(at => not keys.has(at))
+  expect reported(drawn.map(), drawn.layout(), silent) == by_the_rule(
+    drawn.design.lines(),
+    silent.map(sample_map.label_at),
+    lacking.map(sample_map.label_at),
+  )
 }

@@ -121,10 +121,18 @@ pub fn diagnose(keys: [Key], scans: [Scan], map: BoardMap? = none) -> List<Fault
   claim if map is some(given) and press_each_key_once(scans) {
     every fault in result {
       if fault is :open(:broken(found)) {
-        is_placed(found, given.branches) and every scan in scans {
+        is_placed(found, given.branches_through(keys)) and every scan in scans {
           every key in found.run { not (scan.pressed == key and scan.read.has(key)) }
         }
       }
+    }
+  }
+
+  // Nor is a break placed by a key that the board doesn't have.
+  claim every fault in result {
+    if map is not none and fault is :open(:broken(found)) {
+      not (found.reached is some(reached) and not keys.has(reached))
+        and every key in found.run { keys.has(key) }
     }
   }
 
@@ -136,7 +144,9 @@ pub fn diagnose(keys: [Key], scans: [Scan], map: BoardMap? = none) -> List<Fault
     + extra_connections(keys, symptoms, wiring)
 
   prove every fault in faults {
-    if map is some(given) and fault is :open(:broken(found)) { is_placed(found, given.branches) }
+    if map is some(given) and fault is :open(:broken(found)) {
+      is_placed(found, given.branches_through(keys))
+    }
   }
 
   // Each symptom reaches the faults, and each wrong bit is a symptom.
@@ -232,12 +242,14 @@ fn open_faults(keys: [Key], symptoms: [Symptom], map: BoardMap?) -> List<Fault> 
   }
 
   claim every fault in result {
-    if map is some(given) and fault is :open(:broken(found)) { is_placed(found, given.branches) }
+    if map is some(given) and fault is :open(:broken(found)) {
+      is_placed(found, given.branches_through(keys))
+    }
   }
 
   silent = symptoms.filter_map(silent_at)
   opens = match map {
-    some(given) => locate_breaks(given.branches, silent)
+    some(given) => locate_breaks(given.branches_through(keys), silent)
     none => find_opens(keys, silent)
   }
 

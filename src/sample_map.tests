@@ -21,6 +21,8 @@ pub const pad_text = """
 
 pub fn pad() -> BoardMap { BoardMap.parse(pad_text) }
 
+pub fn pad_with_optional(labels: Str) -> BoardMap { BoardMap.parse("{pad_text}optional: {labels}") }
+
 // Any map of up to four rows and columns, with gaps and forks, and its lines in any order.
 pub data DrawnMap { crossings: [DrawnCrossing; 16], line_ranks: [u8; 16] }
 
@@ -30,9 +32,11 @@ pub data DrawnPlace { is_on_fork: (Bool, Bool), distance: u8 }
 // Only one crossing in four is a gap, and one always has a key.
 fn DrawnMap.has_key(self, at: Size) -> Bool { at == 5 or @crossings[at].is_gap != (true, true) }
 
-pub fn DrawnMap.layout(self) -> Text {
+pub fn DrawnMap.layout(self) -> Text { layout_where(at => @has_key(at)) }
+
+fn layout_where(has_key: fn(Size) -> Bool) -> Text {
   List
-    .filled_by(16, at => if @has_key(at) { "1" } else { "0" })
+    .filled_by(16, at => if has_key(at) { "1" } else { "0" })
     .chunks(4)
     .map(row => row.join(""))
     .join("/")
@@ -59,6 +63,29 @@ pub fn DrawnMap.lines(self) -> List<(Text, List<Text>)> {
   })
 }
 
-pub fn DrawnMap.map(self) -> BoardMap {
-  BoardMap.parse(@lines().map(((trace, labels)) => "{trace}: {labels.join(" ")}\n").join(""))
+fn DrawnMap.file(self) -> Text {
+  @lines().map(((trace, labels)) => "{trace}: {labels.join(" ")}\n").join("")
+}
+
+pub fn DrawnMap.map(self) -> BoardMap { BoardMap.parse(@file()) }
+
+// A drawn map with any of its keys optional, and a board that lacks any of those.
+pub data DrawnVariant { design: DrawnMap, presence: [Presence; 16] }
+
+pub type Presence = required | optional | lacking
+
+// The board keeps the key that every drawn map has, since one with no keys isn't a board.
+pub fn DrawnVariant.layout(self) -> Text {
+  layout_where(at => @design.has_key(at) and (at == 5 or @presence[at] != :lacking))
+}
+
+pub fn DrawnVariant.map(self) -> BoardMap {
+  var file = @design.file()
+  for at, presence in @presence {
+    if @design.has_key(at) and presence != :required {
+      file.add("optional: {label_at(Key { row: at / 4, column: at % 4 })}\n")
+    }
+  }
+
+  BoardMap.parse(file)
 }
