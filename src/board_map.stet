@@ -1,7 +1,7 @@
 // A map of a board: the label that's printed by each key, the order in which each trace reaches its
 // keys, and which of them a board may lack. README.md has the format.
 import ./opens { Trace }
-import ./scan { Key, are_in_order, parse_position }
+import ./scan { Key, parse_position }
 
 // One line of a map. Its keys are in order from the fixture's contact outward.
 pub data Branch { trace: Trace, keys: List<Key> }
@@ -24,16 +24,15 @@ data Line { number: Int, trace: Trace, labels: List<Text> }
 
 pub spec fn BoardMap.has(self, key: Key) -> Bool { @labels.has(key) }
 
-// These keys are exactly the map's.
-pub spec fn BoardMap.fits(self, keys: [Key]) -> Bool {
-  every key: Key { keys.has(key) == @has(key) }
+pub spec fn BoardMap.is_optional(self, key: Key) -> Bool { @optional.has(key) }
+
+// A board with these keys has one here that the map doesn't, or lacks one that isn't optional.
+spec fn BoardMap.differs_at(self, keys: [Key], at: Key) -> Bool {
+  if keys.has(at) { not @has(at) } else { @has(at) and not @is_optional(at) }
 }
 
-// By row, and then column.
-pub fn BoardMap.keys(self) -> List<Key> {
-  claim @fits(result) and are_in_order(result)
-
-  @labels.keys().sorted()
+pub spec fn BoardMap.fits(self, keys: [Key]) -> Bool {
+  every key: Key { not @differs_at(keys, key) }
 }
 
 pub fn BoardMap.label(self, key: Key) -> Text? { @labels.get(key) }
@@ -52,20 +51,20 @@ pub fn BoardMap.branches_through(self, keys: [Key]) -> List<Branch> {
   })
 }
 
-// Returns the first crossing, by row and then column, where only one of the two has a key.
+// Returns the first crossing, by row and then column, that keeps these keys from fitting the map.
 pub fn BoardMap.first_difference(self, keys: [Key]) -> Key? {
   claim (result is none) == @fits(keys)
   claim if result is some(first) {
-    keys.has(first) != @has(first) and every key: Key {
+    @differs_at(keys, first) and every key: Key {
       if key.row < first.row or (key.row == first.row and key.column < first.column) {
-        keys.has(key) == @has(key)
+        not @differs_at(keys, key)
       }
     }
   }
 
   given = Set.of(keys)
   extra = keys.filter(key => not @labels.has(key))
-  missing = @labels.keys().filter(key => not given.has(key))
+  missing = @labels.keys().filter(key => not given.has(key) and not @optional.has(key))
   (extra + missing).min()
 }
 

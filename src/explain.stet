@@ -3,55 +3,72 @@ import ./board_map { BoardMap }
 import ./diagnosis { diagnose }
 import ./filed_scans { BadScans, bad_line, parse_scans }
 import ./report { explanation }
-import ./scan { Grid, Scan, is_walk, press_each_key_once }
+import ./scan { Grid, Key, Scan, are_in_order, is_walk, press_each_key_once }
 import ./scans_format { file_of }
 
 pub fn explain(map: BoardMap, scans_file: Str) -> Text {
-  explanation(diagnose(map.keys(), read_walk(map, scans_file), map), map)
+  scans = read_walk(map, scans_file)
+  explanation(diagnose(pressed_keys(scans), scans, map), map)
+}
+
+// A shift presses every key of a board, so these say which of the map's optional keys it has.
+fn pressed_keys(scans: [Scan]) -> List<Key> {
+  claim are_in_order(result)
+  claim every key: Key {
+    result.has(key) == any scan in scans { scan.pressed == key }
+  }
+
+  Set.of(scans.filter_map(scan => scan.pressed)).keys().sorted()
 }
 
 fn read_walk(map: BoardMap, scans_file: Str) -> List<Scan> {
   // It takes whatever a shift could have filed, uncut, of a board that the map fits.
-  spec map_keys = map.keys()
   claim every filed: List<Scan> {
-    if is_walk(filed, map_keys) and scans_file.bytes == file_of(filed) {
+    if is_walk_that_fits(filed, pressed_keys(filed), map) and scans_file.bytes == file_of(filed) {
       succeeds and result == filed
     }
   }
 
   // And it takes nothing else.
   claim if succeeds {
-    is_walk(result, map_keys)
+    is_walk_that_fits(result, pressed_keys(result), map)
       and press_each_key_once(result)
       and scans_file.bytes == file_of(result)
   }
 
   scans = parse_scans(scans_file)
-  if map.first_difference(scans.filter_map(scan => scan.pressed)) is some(at) {
+  keys = pressed_keys(scans)
+  if map.first_difference(keys) is some(at) {
     fail BadScans { reason: "the keys that it presses differ from the map's at {at.name()}" }
   }
 
+  // Even if all of the map's keys are optional, no shift tests a board that has none.
+  if keys.is_empty() { fail BadScans { reason: "it presses no key" } }
+
   // A shift presses each key once, in order. With two presses, a key could be silent and also read.
-  keys = map.keys()
   for done, scan in scans[1..scans.size - 1] {
     if done == keys.size or scan.pressed != keys[done] { fail bad_line(done + 2) }
   }
 
   // The last key is pressed somewhere, so the presses didn't stop short.
   prove every at in 0..scans.size - 2 { at < keys.size and scans[at + 1].pressed == keys[at] }
-  prove keys.is_empty() or any scan in scans { scan.pressed == keys[keys.size - 1] }
+  prove any scan in scans { scan.pressed == keys[keys.size - 1] }
 
   scans
 }
 
+spec fn is_walk_that_fits(scans: [Scan], keys: [Key], map: BoardMap) -> Bool {
+  is_walk(scans, keys) and not keys.is_empty() and map.fits(keys)
+}
+
 // A board's uncut scans are explained by the very faults that its shift found. The requirements
-// are what test_board, walk and scans_text claim.
+// are what Board, test_board, walk and scans_text claim.
 pub proof fn agrees_with_shift(map: BoardMap, layout: Grid, scans: [Scan], scans_file: Str) {
-  require map.fits(layout.keys()), is_walk(scans, layout.keys()), scans_file.bytes == file_of(scans)
+  require is_walk_that_fits(scans, layout.keys(), map), scans_file.bytes == file_of(scans)
   claim read_walk(map, scans_file) succeeds
   claim if explain(map, scans_file) returns text {
     text == explanation(diagnose(layout.keys(), scans, map), map)
   }
 
-  same_members_sorted(map.keys(), layout.keys(), (a, b) => a < b)
+  same_members_sorted(pressed_keys(scans), layout.keys(), (a, b) => a < b)
 }

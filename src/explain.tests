@@ -4,7 +4,7 @@ import ./circuit { Circuit, Defect, key }
 import ./filer { Filer, Filing }
 import ./fixture { Fixture }
 import ./report { scans_text }
-import ./sample_map { DrawnMap, pad, pad_layout }
+import ./sample_map { DrawnVariant, pad, pad_layout, pad_with_optional }
 import ./simulated_fixture { SimulatedFixture }
 import ./station { run_shift }
 
@@ -27,14 +27,16 @@ fn defect(kind: Kind, a: Line, b: Line) -> Defect {
   ][kind]
 }
 
-test "a map keeps a board's verdict and scans, which explain as its shift reported" (
-  drawn: DrawnMap,
+test "a map keeps any variant's verdict and scans, which explain as its shift reported" (
+  drawn: DrawnVariant,
   plan: Plan,
 ) {
-  layout = drawn.layout().replace("/", "0/") + "0/00000"
+  (board_map, bits) =
+    each((drawn.design.map(), drawn.design.layout()), (drawn.map(), drawn.layout()))
+  layout = bits.replace("/", "0/") + "0/00000"
   circuit = Circuit(layout, plan.map(((kind, a, b)) => defect(kind, a, b)))
   var filer = Filer.open(grants.writable("reports"), 65_536, 1 << 20)
-  for map in [some(drawn.map()), none] {
+  for map in [some(board_map), none] {
     Fixture.circuits.push(circuit)
     run_shift(edit filer, 65_536, map)
   }
@@ -42,8 +44,26 @@ test "a map keeps a board's verdict and scans, which explain as its shift report
   (mapped, plain) = (Filer.file.calls[0].args, Filer.file.calls[1].args)
   expect Fixture.released[0] == Fixture.released[1] and mapped.scans == plain.scans
   (verdict, faults) = mapped.report.cut('\n')
-  expect explain(drawn.map(), mapped.scans)
+  expect explain(board_map, mapped.scans)
     == if verdict == "PASS KB-1" { some("no faults\n") } else { faults }
+}
+
+// TAB is R2C1, which this board lacks.
+test "a key that the board lacks is never a suspect, even if its crossing reads" {
+  map = pad_with_optional("TAB")
+  bridged = Circuit("1111/0111/1111", [:pads_touch(key(1, 0))])
+  expect explain(map, scans_text(bridged.scans()))
+    == "  unexplained: row 2 reached column 1 when it shouldn't\n"
+
+  shorted = Circuit("1111/0111/1111", [:rows_touch(0, 1), :pads_touch(key(0, 0))])
+  expect explain(map, scans_text(shorted.scans()))
+    == "  row short: rows 1, 2 are joined\n  stuck switch: ESC is closed with nothing pressed\n"
+}
+
+test "scans that press no key are refused, even if every key is optional" {
+  map = BoardMap.parse("row 1: A\ncolumn 1: A\noptional: A\n")
+  expect explain(map, "idle: nothing\nidle: nothing\n") fails BadScans { reason }
+    and reason == "it presses no key"
 }
 
 fn good_scans() -> Text { scans_text(Circuit(pad_layout, []).scans()) }
@@ -69,7 +89,8 @@ test "a second press, a press out of order and an idle scan in between are refus
     ("press R3C4: R3C4\n", "press R3C4: R3C4\nidle: nothing\n", 14),
   )
 
-  expect explain(pad(), good_scans().replace(lost, added)) fails BadScans { reason }
+  map = each(pad(), pad_with_optional("ESC Q C"))
+  expect explain(map, good_scans().replace(lost, added)) fails BadScans { reason }
     and reason == "line {line} isn't as a shift files it"
 }
 

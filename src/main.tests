@@ -152,11 +152,11 @@ test "a map that can't be used is refused before the fixture is tried" with scen
   })
 }
 
-// The pad's filed scans, if the Nth press read as `presses[N]`.
+// The pad's filed scans, if the Nth press read as `presses[N]`. A dash is a key that it lacks.
 fn pad_scans(idle: Str, presses: Str) -> Text {
   var text = "idle: {idle}\n"
   for at, read in presses.split_text(", ").list() {
-    text.add("press R{at / 4 + 1}C{at % 4 + 1}: {read}\n")
+    if read != "-" { text.add("press R{at / 4 + 1}C{at % 4 + 1}: {read}\n") }
   }
 
   text + "idle: {idle}\n"
@@ -176,8 +176,8 @@ fn with_files(scans: Str, map: Str, scene: fn()) {
   })
 }
 
-fn expect_explained(scans: Str, lines: [Str]) {
-  with_files(scans, pad_text, () => {
+fn expect_explained(scans: Str, lines: [Str], map: Str = pad_text) {
+  with_files(scans, map, () => {
     expect run_command(explaining)
       == CommandResult { exit_code: 0, stdout: lines.join("\n") + "\n" }
   })
@@ -249,6 +249,41 @@ test "scans that lack one of the map's keys aren't explained" with scenarios {
 test "nothing is explained with a map that lacks a label's column" with scenarios {
   with_files(good_scans(), pad_text.replace("TAB SHIFT", "TAB"), () => {
     expect_refused(explaining, 2, "can't use the map: line 4: SHIFT is in no column")
+  })
+}
+
+const variants_text = "{pad_text}\noptional: TAB C\n"
+
+test "the scans of any variant are explained" with scenarios {
+  (rows_2_and_3, line) = each(
+    ("-, R2C2, R2C3, R2C4, R3C1, R3C2, R3C3, -", "no faults"),
+    (
+      "nothing, R2C2, R2C3, R2C4, R3C1, R3C2, R3C3, -",
+      "  open trace: TAB doesn't read when pressed",
+    ),
+    (
+      "-, nothing, nothing, R2C4, R3C1, R3C2, R3C3, R3C4",
+      "  open trace: row 2 is broken between D and S, and doesn't reach S A",
+    ),
+  )
+
+  scans = pad_scans("nothing", "R1C1, R1C2, R1C3, R1C4, {rows_2_and_3}")
+  expect_explained(scans, [line], variants_text)
+}
+
+test "a variant's short is explained, wherever the map lists its optional keys" with scenarios {
+  presses = "R1C1 R1C2, R1C1 R1C2, R1C3, R1C4, R2C1 R2C2, R2C1 R2C2, R2C3, R2C4, "
+    + "R3C1 R3C2, R3C1 R3C2, R3C3, -"
+  map = "optional: C\noptional:\n{pad_text}optional: TAB\n"
+  expect_explained(pad_scans("nothing", presses), ["  column short: columns 1, 2 are joined"], map)
+}
+
+test "scans that lack a required key, or press an extra one, aren't a variant's" with scenarios {
+  (rest, at) = each(("-, R3C2, R3C3, R3C4", "R3C1"), ("R3C1, R3C2, R3C3, -, -, R4C2", "R4C2"))
+  scans = pad_scans("nothing", "R1C1, R1C2, R1C3, R1C4, -, R2C2, R2C3, R2C4, {rest}")
+  with_files(scans, variants_text, () => {
+    reason = "the keys that it presses differ from the map's at {at}"
+    expect_refused(explaining, 1, "can't explain the scans file: {reason}")
   })
 }
 

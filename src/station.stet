@@ -10,7 +10,7 @@ import ./walk { walk }
 
 pub data NotFiled { serial: Text, reason: Text }
 
-// The board and the map differ at this crossing, and at none before it.
+// The board doesn't fit the map at this crossing, and does at each one before it.
 pub data WrongBoard { serial: Text, at: Key }
 
 // Any failure ends the shift, since the board in the fixture can't be let go.
@@ -111,8 +111,12 @@ pub fn test_board(board: Board, edit filer: Filer, limit: FileLimit, map: BoardM
   }
 }
 
+// It has a key that the map doesn't, or lacks one that's required.
 spec fn is_wrong_board(board: Board, map: BoardMap?) -> Bool {
-  map is some(given) and any key: Key { board.layout.has(key) != given.has(key) }
+  map is some(given) and any key: Key {
+    (board.layout.has(key) and not given.has(key))
+      or (given.has(key) and not given.is_optional(key) and not board.layout.has(key))
+  }
 }
 
 fn next_board() -> Board? {

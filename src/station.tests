@@ -5,7 +5,7 @@ import system { FakeStdout }
 import ./circuit { Circuit, Defect, key }
 import ./filer { Filing }
 import ./fixture { FixtureError }
-import ./sample_map { pad, pad_layout }
+import ./sample_map { pad, pad_layout, pad_with_optional }
 import ./simulated_fixture { SimulatedFixture }
 
 fn three_boards() -> List<Circuit> {
@@ -139,4 +139,46 @@ test "a map names the keys in the report, and leaves the filed scans as they wer
   (mapped, plain) = (Filer.file.calls[0].args, Filer.file.calls[1].args)
   expect mapped.report == "FAIL KB-1: 1 fault\n  stuck switch: E is closed with nothing pressed\n"
   expect mapped.scans == plain.scans and mapped.scans.starts_with("idle: R1C4\n")
+}
+
+// TAB is R2C1, and C is R3C4.
+test "boards with any mix of the optional keys share a shift, and each of their keys is judged" {
+  Fixture.circuits = [
+    Circuit("1111/0111/1111", []),
+    Circuit("1111/1111/1110", []),
+    Circuit("1111/0111/1110", []),
+    Circuit(pad_layout, []),
+    Circuit("1111/1111/1110", [:pad_lifted(key(1, 0))]),
+    Circuit("1111/0111/1111", [:pads_stick(key(2, 3))]),
+    Circuit("1111/0111/1111", [:pad_lifted(key(1, 1)), :pad_lifted(key(1, 2))]),
+  ]
+
+  shift(map: pad_with_optional("TAB C"))
+  expect Fixture.released == [:pass, :pass, :pass, :pass, :rework, :rework, :rework]
+  expect Filer.file.calls[4..].map(call => copy call.args.report.lines()[1]) == [
+    "  open trace: TAB doesn't read when pressed",
+    "  stuck switch: C is closed with nothing pressed",
+    "  open trace: row 2 is broken between D and S, and doesn't reach S A",
+  ]
+}
+
+test "a board may lack a whole row or column of optional keys" {
+  Fixture.circuits = [Circuit("1111/1111", []), Circuit("111/111/111", []), Circuit("111/111", [])]
+  shift(map: pad_with_optional("SHIFT Z X C E D"))
+  expect Fixture.released == [:pass, :pass, :pass]
+}
+
+test "the first difference that stops a shift is never an optional key" {
+  (layout, at) = each(
+    ("1111/0111/0111", key(2, 0)),
+    ("1111/0111/1110/0100", key(3, 1)),
+    ("11110/01111/01110", key(1, 4)),
+    ("11110/00110/11101", key(1, 1)),
+  )
+
+  Fixture.circuits = [Circuit("1111/0111/1110", []), Circuit(layout, [])]
+  expect shift(map: pad_with_optional("TAB C")) fails WrongBoard { serial: "KB-2", at: found }
+    and found == at
+  expect Fixture.hold.calls.size == 12  // Those are the first board's 10 keys and 2 idle scans.
+  expect Filer.file.calls.size == 1 and Fixture.released == [:pass]
 }
