@@ -7,8 +7,8 @@ import ./scan { Grid, Key, Scan, are_in_order, is_walk, press_each_key_once }
 import ./scans_format { file_of }
 
 pub fn explain(map: BoardMap, scans_file: Str) -> Text {
-  scans = read_walk(map, scans_file)
-  explanation(diagnose(pressed_keys(scans), scans, map), map)
+  (keys, scans) = read_walk(map, scans_file)
+  explanation(diagnose(keys, scans, map), map)
 }
 
 // A shift presses every key of a board, so these say which of the map's optional keys it has.
@@ -21,23 +21,32 @@ fn pressed_keys(scans: [Scan]) -> List<Key> {
   Set.of(scans.filter_map(scan => scan.pressed)).keys().sorted()
 }
 
-fn read_walk(map: BoardMap, scans_file: Str) -> List<Scan> {
+// Returns the board's keys, and its scans.
+fn read_walk(map: BoardMap, scans_file: Str) -> (List<Key>, List<Scan>) {
   // It takes whatever a shift could have filed, uncut, of a board that the map fits.
-  claim every filed: List<Scan> {
-    if is_walk_that_fits(filed, pressed_keys(filed), map) and scans_file.bytes == file_of(filed) {
-      succeeds and result == filed
+  claim every board: List<Key>, filed: List<Scan> {
+    if is_walk_that_fits(filed, board, map) and scans_file.bytes == file_of(filed) {
+      succeeds and result.0 == board and result.1 == filed
     }
   }
 
   // And it takes nothing else.
   claim if succeeds {
-    is_walk_that_fits(result, pressed_keys(result), map)
-      and press_each_key_once(result)
-      and scans_file.bytes == file_of(result)
+    is_walk_that_fits(result.1, result.0, map)
+      and press_each_key_once(result.1)
+      and scans_file.bytes == file_of(result.1)
   }
 
   scans = parse_scans(scans_file)
   keys = pressed_keys(scans)
+  prove every board: List<Key> {
+    if are_in_order(board) and is_walk(scans, board) { keys == board }
+  } by {
+    prove every key in board { keys.has(key) }
+    prove every key in keys { board.has(key) }
+    same_members_sorted(keys, board, (a, b) => a < b)
+  }
+
   if map.first_difference(keys) is some(at) {
     fail BadScans { reason: "the keys that it presses differ from the map's at {at.name()}" }
   }
@@ -54,11 +63,11 @@ fn read_walk(map: BoardMap, scans_file: Str) -> List<Scan> {
   prove every at in 0..scans.size - 2 { at < keys.size and scans[at + 1].pressed == keys[at] }
   prove any scan in scans { scan.pressed == keys[keys.size - 1] }
 
-  scans
+  (keys, scans)
 }
 
 spec fn is_walk_that_fits(scans: [Scan], keys: [Key], map: BoardMap) -> Bool {
-  is_walk(scans, keys) and not keys.is_empty() and map.fits(keys)
+  is_walk(scans, keys) and are_in_order(keys) and not keys.is_empty() and map.fits(keys)
 }
 
 // A board's uncut scans are explained by the very faults that its shift found. The requirements
@@ -69,6 +78,4 @@ pub proof fn agrees_with_shift(map: BoardMap, layout: Grid, scans: [Scan], scans
   claim if explain(map, scans_file) returns text {
     text == explanation(diagnose(layout.keys(), scans, map), map)
   }
-
-  same_members_sorted(pressed_keys(scans), layout.keys(), (a, b) => a < b)
 }
