@@ -22,12 +22,13 @@ def shorted(serial, size):
     return Board(serial, "/".join(["1" * size] * size), joined_rows=lines, joined_columns=lines)
 
 
-def write_map(path, size):
+def write_map(path, size, optional=()):
     """Maps a square board, whose rows are fed from the right and whose columns from the top."""
     lines = range(1, size + 1)
     Path(path).write_text(
         "".join(f"row {r}: {' '.join(f'K{r}.{c}' for c in reversed(lines))}\n" for r in lines)
         + "".join(f"column {c}: {' '.join(f'K{r}.{c}' for r in lines)}\n" for c in lines)
+        + "".join(f"optional: K{r}.{c}\n" for r, c in optional)
     )
     return path
 
@@ -297,6 +298,33 @@ class Shifts(unittest.TestCase):
         self.assertRegex(errors, "KB-2 stays in the fixture.* R2C1")
         self.assertEqual(os.listdir(self.reports), ["KB-1"])
 
+    def test_variants_share_a_shift_until_a_board_lacks_a_required_key(self):
+        board_map = write_map("variants.map", 3, optional=[(2, 2), (3, 3)])
+        boards = [
+            Board("ANSI", "111/101/111"),
+            Board("ISO", "111/111/110"),
+            Board("BROKEN", "111/101/110", cut_off={(2, 1), (2, 3)}),
+            Board("OTHER", "111/101/011"),
+        ]
+        code, errors = self.shift(boards, "--map", board_map)
+        fault = ("  open trace: row 2 is broken between its contact and K2.3, "
+                 "and doesn't reach K2.3 K2.1\n")
+        self.assertEqual((code, self.released), (1, [
+            ("PASS", "PASS ANSI\n"),
+            ("PASS", "PASS ISO\n"),
+            ("REWORK", "FAIL BROKEN: 1 fault\n" + fault),
+        ]))
+        self.assertRegex(errors, "OTHER stays in the fixture.* R3C1")
+        self.assertEqual(sorted(os.listdir(self.reports)), ["ANSI", "BROKEN", "ISO"])
+        for serial, lines in [("ANSI", "no faults\n"), ("ISO", "no faults\n"), ("BROKEN", fault)]:
+            self.assertEqual(explain(board_map, self.reports / serial / "1/scans.txt"), (0, lines, ""))
+
+    def test_a_board_with_no_keys_gets_no_verdict_even_if_every_key_is_optional(self):
+        board_map = write_map("one.map", 1, optional=[(1, 1)])
+        code, errors = self.shift([Board("KB-1", "0")], "--map", board_map)
+        self.assertEqual((code, self.released, os.listdir(self.reports)), (1, [], []))
+        self.assertIn("BOARD KB-1 0", errors)
+
     def test_a_bad_map_is_refused_before_the_fixture_or_the_filed_reports_are_touched(self):
         Path("bad.map").write_text("row 1: ESC\n")
         (self.reports / ".incoming").mkdir(parents=True)  # A shift would clear this.
@@ -317,6 +345,16 @@ class Shifts(unittest.TestCase):
         self.assertEqual(explain(write_map("huge.map", 300), "dead.txt"), (0, "".join(
             f"  open trace: row {r} is broken between its contact and K{r}.300, and doesn't reach "
             f"{' '.join(f'K{r}.{c}' for c in reversed(lines))}\n" for r in lines
+        ), ""))
+
+    def test_a_huge_dead_board_that_lacks_half_of_its_keys_is_explained(self):
+        lines, columns = range(1, 301), range(1, 301, 2)
+        board_map = write_map("half.map", 300, optional=[(r, c) for r in lines for c in lines])
+        presses = "".join(f"press R{r}C{c}: nothing\n" for r in lines for c in columns)
+        Path("half.txt").write_text(f"idle: nothing\n{presses}idle: nothing\n")
+        self.assertEqual(explain(board_map, "half.txt"), (0, "".join(
+            f"  open trace: column {c} is broken between its contact and K1.{c}, and doesn't reach "
+            f"{' '.join(f'K{r}.{c}' for r in lines)}\n" for c in columns
         ), ""))
 
 
