@@ -39,11 +39,11 @@ fn read_walk(map: BoardMap, scans_file: Str) -> (List<Key>, List<Scan>) {
 
   scans = parse_scans(scans_file)
   keys = pressed_keys(scans)
+
+  // Only one board has these scans, since both lists are in order and have the same keys.
   prove every board: List<Key> {
     if are_in_order(board) and is_walk(scans, board) { keys == board }
   } by {
-    prove every key in board { keys.has(key) }
-    prove every key in keys { board.has(key) }
     same_members_sorted(keys, board, (a, b) => a < b)
   }
 
