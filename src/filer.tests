@@ -29,6 +29,13 @@ test "a serial number can't choose another folder" {
   expect filer.file("", "", "") is :failed(_)
 }
 
+test "a board is filed under its serial number as it's written" {
+  var filer = open_filer()
+  serial = each("KB#1001", "(21)A7", "Ü-1", "键".repeat(29))
+  expect filer.file(serial, "", "") == :ok("{serial}/1")
+  expect filer.file(".a/5%#.b", "", "") == :ok("%2Ea%2F5%25#.b/1")
+}
+
 test "a file over the limit is refused" {
   var filer = open_filer()
   (fits, too_large) = ("x".repeat(512), "x".repeat(513))

@@ -123,6 +123,15 @@ class Shifts(unittest.TestCase):
         self.assertEqual(sorted(os.listdir(self.reports / "KB-1")), ["2", "3"])
         self.assertIn("stuck switch", (self.reports / "KB-1/2/report.txt").read_text())
 
+    def test_a_folder_with_an_older_encoding_is_left_alone_and_not_counted(self):
+        (self.reports / "KB%231001/7").mkdir(parents=True)
+        (self.reports / "KB%231001/7/report.txt").write_text("PASS KB#1001\n")
+        self.assertEqual(self.shift([Board("KB#1001", "1")]), (0, ""))
+        filed = sorted(str(path.relative_to(self.reports)) for path in self.reports.glob("*/*/*"))
+        self.assertEqual(
+            filed, ["KB#1001/1/report.txt", "KB#1001/1/scans.txt", "KB%231001/7/report.txt"]
+        )
+
     def test_huge_ruined_boards_are_cut_to_the_limit(self):
         lines, layout = set(range(1, 33)), "/".join(["1" * 32] * 32)
         diagonal = {(line, line) for line in lines}
