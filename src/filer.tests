@@ -36,6 +36,48 @@ test "a board is filed under its serial number as it's written" {
   expect filer.file(".a/5%#.b", "", "") == :ok("%2Ea%2F5%25#.b/1")
 }
 
+// Any character may be in a serial number, but these are the likeliest to be mishandled.
+type Piece = char(Char) | slash | percent | dot | like_an_escape
+
+test "a folder's name reads back as its serial, and encodes only what it must" (pieces: [Piece]) {
+  var serial = ""
+  for piece in pieces {
+    match piece {
+      :char(char) => serial.push_char(if char.is_unsafe_to_print() { '?' } else { char })
+      :slash => serial.add("/")
+      :percent => serial.add("%")
+      :dot => serial.add(".")
+      :like_an_escape => serial.add("%2F")
+    }
+  }
+
+  encoded = serial.count("/") + serial.count("%") + (if serial.starts_with(".") { 1 } else { 0 })
+  name_size = serial.size + 2 * encoded
+  var filer = open_filer()
+  answer = filer.file(serial, "", "")
+  if 1 <= name_size <= 255 {
+    expect answer is :ok(place)
+      and place.cut('/') is (name, some("1"))
+      and name.percent_decode() == serial
+      and name.size == name_size
+      and not name.starts_with(".")
+  } else {
+    expect answer is :failed(_)
+  }
+}
+
+test "a folder's name may have 255 bytes, and no more" {
+  (serial, name) = each(
+    ("#".repeat(255), "#".repeat(255)),
+    ("键".repeat(85), "键".repeat(85)),
+    ("/".repeat(85), "%2F".repeat(85)),
+  )
+
+  var filer = open_filer()
+  expect filer.file(serial, "", "") == :ok("{name}/1")
+  expect filer.file("{serial}K", "", "") is :failed(e) and e.message.contains("name too long")
+}
+
 test "a file over the limit is refused" {
   var filer = open_filer()
   (fits, too_large) = ("x".repeat(512), "x".repeat(513))
