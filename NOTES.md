@@ -56,9 +56,7 @@
   options are accepted with it, and do nothing.
 - The fixture has 30 seconds for each request but `NEXT`. If it fails during a test, nothing is filed
   for that board and it gets no verdict.
-- A serial number is one word of printable characters, and a board has at least one key. A character
-  that can't be in a folder's name is percent-encoded there. One that's then too long for a folder's
-  name stops the shift, with the board still in the fixture.
+- A serial number is one word of printable characters, and a board has at least one key.
 - The folder's space is counted in 4 KiB blocks, with one for each folder inside it. Nothing filed is
   ever deleted to make room, but moving old reports away makes room at once.
 - No shift starts if part of the folder can't be read, and so can't be counted. On a disk of its own

@@ -7,7 +7,6 @@ import (
 	"errors"
 	"fmt"
 	"io/fs"
-	"net/url"
 	"os"
 	"os/signal"
 	"path/filepath"
@@ -109,9 +108,9 @@ func (f *Filer) File(_ context.Context, serial string, scans string, report stri
 }
 
 // folderName escapes a serial number, so that each has its own folder directly inside the reports
-// folder.
+// folder. It escapes no more than that takes, since rework looks for the serial as it's written.
 func folderName(serial string) string {
-	name := url.PathEscape(serial)
+	name := strings.NewReplacer("/", "%2F", "%", "%25").Replace(serial)
 	if rest, isHidden := strings.CutPrefix(name, "."); isHidden {
 		return "%2E" + rest
 	}
