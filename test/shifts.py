@@ -84,6 +84,17 @@ class Shifts(unittest.TestCase):
         self.assertIn(reason, errors)
         self.assertEqual([path.name for path in self.reports.iterdir() if path.is_dir()], ["GOOD"])
 
+    def start_alone(self, *options):
+        """Starts a shift with no fixture to call. Returns the exit code and the errors."""
+        done = subprocess.run([*self.command, *options], capture_output=True, text=True, timeout=60)
+        self.assertEqual(done.stdout, "")
+        return done.returncode, done.stderr
+
+    def expect_start(self):
+        """A shift must get as far as calling the fixture."""
+        unreached = "matrix-short-finder: can't reach the fixture: connection refused\n"
+        self.assertEqual(self.start_alone(), (1, unreached))
+
     def test_each_report_is_on_disk_when_its_board_is_released(self):
         self.assertEqual(self.shift(SAMPLES), (0, ""))
         self.assertEqual(self.released, [
@@ -177,6 +188,14 @@ class Shifts(unittest.TestCase):
     def test_a_folder_named_in_latin_1_does_not_stop_the_shift(self):
         (self.reports / os.fsdecode(b"Pr\xfcfung")).mkdir(parents=True)
         self.assertEqual(self.shift([Board("KB-1", "1")]), (0, ""))
+
+    def test_the_reports_path_may_be_in_latin_1_or_have_a_newline(self):
+        for path in [b"Pr\xfcfung/reports", b"line\n2/reports"]:
+            with self.subTest(path=path):
+                self.reports = self.command[-1] = Path(os.fsdecode(path))
+                self.expect_start()
+                self.assertEqual(self.shift([Board("KB-1", "1")]), (0, ""))
+                self.assertEqual(self.released.pop(), ("PASS", "PASS KB-1\n"))
 
     def test_all_that_others_put_there_is_counted_whatever_its_name(self):
         draw, folders = random.Random(1), [self.reports]
