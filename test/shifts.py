@@ -197,6 +197,45 @@ class Shifts(unittest.TestCase):
                 self.assertEqual(self.shift([Board("KB-1", "1")]), (0, ""))
                 self.assertEqual(self.released.pop(), ("PASS", "PASS KB-1\n"))
 
+    def test_a_shift_files_in_just_the_folder_that_it_was_given_whatever_its_path(self):
+        every_byte = bytes(set(range(1, 256)) - set(b"/"))
+        pieces = [b"a", b" ", b"/a", b"\n", b"\xfc", b"\xc3", b"\xc3\xbc", b"\\x{fc}", b"\\x0a"]
+        pieces += [chr(point).encode() for point in [0xFFFD, 0x10FE2F, 0x10FE80, 0x10FEFC, 0x10FF00]]
+        draw = random.Random(1)
+        names = [every_byte, every_byte.replace(b"\n", b""), *pieces]
+        names += [b"".join(draw.choices(pieces, k=4)) for _ in range(20)]
+        top = self.reports
+        for number, name in enumerate(names):
+            with self.subTest(name=name):
+                parent = (top.absolute() if number % 2 else top) / str(number)
+                self.reports = self.command[-1] = parent / os.fsdecode(b"r" + name)
+                self.expect_start()
+                self.assertEqual(self.shift([Board("KB-1", "1")]), (0, ""))
+                ends = {path for path in parent.rglob("*") if not any(path.glob("*"))}
+                test = self.reports / "KB-1/1"
+                self.assertEqual(ends, {test / "report.txt", test / "scans.txt"})
+
+    def test_the_options_work_alike_whatever_the_reports_path(self):
+        Path("unfinished.map").write_text("row 1: ESC\n")
+        board_map = write_map("single.map", 1)
+        boards = [Board(serial, "1", stuck={(1, 1)}) for serial in ["KB-1", "KB-2"]]
+        report = "FAIL KB-1: 1 fault\n  stuck switch: K1.1 is closed with nothing pressed\n"
+        top = self.reports
+        for name in ["plain", "Pr\udcfcfung", "line\n2"]:
+            with self.subTest(name=name):
+                self.reports = self.command[-1] = top / name
+                for bad_map, reason in [
+                    ("unfinished.map", "line 1: ESC is in no column"),
+                    ("gone.map", '"gone.map": no such file or folder'),
+                ]:
+                    self.assertEqual(self.start_alone("--map", bad_map),
+                                     (2, f"matrix-short-finder: can't use the map: {reason}\n"))
+                self.expect_start()
+                limit = ["--max-folder-bytes", str(4 * BLOCK)]
+                code, errors = self.shift(boards, "--map", board_map, *limit, "--")
+                self.assertEqual((code, self.released.pop()), (1, ("REWORK", report)))
+                self.assertIn("the reports folder is full", errors)
+
     def test_all_that_others_put_there_is_counted_whatever_its_name(self):
         draw, folders = random.Random(1), [self.reports]
         for byte in set(range(1, 256)) - set(b"/"):
