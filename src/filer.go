@@ -38,7 +38,7 @@ type Filer struct {
 // FilerOpen locks the folder, since a second filer would make the count of its space wrong.
 func FilerOpen(path string, maxFileBytes Int, maxFolderBytes Int) (*Filer, error) {
 	// Links are followed just once, so the folder that's locked and counted is the one that's written.
-	folder, err := filepath.EvalSymlinks(path)
+	folder, err := filepath.EvalSymlinks(rawPath(path))
 	if err != nil {
 		return nil, err
 	}
@@ -51,6 +51,20 @@ func FilerOpen(path string, maxFileBytes Int, maxFolderBytes Int) (*Filer, error
 		return nil, errors.Join(err, f.Close())
 	}
 	return f, nil
+}
+
+// rawPath gives a path its own bytes back. Stet passes it as text, in which a byte that isn't UTF-8
+// is the character U+10FE00 plus that byte (`stet doc system.decode_file_name`).
+func rawPath(text string) string {
+	var path strings.Builder
+	for _, char := range text {
+		if 0x10FE80 <= char && char <= 0x10FEFF {
+			path.WriteByte(byte(char - 0x10FE00))
+		} else {
+			path.WriteRune(char)
+		}
+	}
+	return path.String()
 }
 
 func (f *Filer) takeOver() error {
