@@ -5,5 +5,7 @@ limits src/main.stet
   may connect to $--fixture
   may read $--map, $--explain
   may edit $--reports
+  may run /proc/self/exe *
+  only src/restart may use programs, exec.any_program, exec.replace
 
 foreign src/filer sandboxed

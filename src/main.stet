@@ -14,6 +14,7 @@ import ./filer { Filer }
 import ./fixture { Fixture, FixtureError }
 import ./limit { FileLimit }
 import ./link { Link }
+import ./restart { restart_in }
 import ./station { NotFiled, WrongBoard, run_shift }
 
 // The rules on test_board only hold if nothing else files a report or releases a board.
@@ -43,14 +44,25 @@ fn stop(message: Str, exit_code: u8 = 1) -> u8 {
 
 fn wrong_option(message: LogLine) -> u8 { cli.report(cli.invalid("matrix-short-finder", message)) }
 
+fn refuse_map(e: BadMap) -> u8 { stop("can't use the map: {e.reason}", exit_code: 2) }
+
 fn read_map(file: Path) -> BoardMap {
   BoardMap.parse(io.read(file) catch e { fail BadMap { reason: "{e}" } })
 }
 
 fn main() -> u8 {
   options = cli.read<Options>("matrix-short-finder") catch e { return cli.report(e) }
+  if options.reports is some(reports) and reports.text().has('\n') {
+    restart_in(reports.path(), options.map?.path()) catch failure {
+      return match failure {
+        BadMap(e) => refuse_map(e)
+        io.Error(e) => stop("can't use the reports folder: {e}")
+      }
+    }
+  }
+
   map: BoardMap? = if options.map is some(file) {
-    read_map(file.path()) catch e { return stop("can't use the map: {e.reason}", exit_code: 2) }
+    read_map(file.path()) catch e { return refuse_map(e) }
   } else {
     none
   }
