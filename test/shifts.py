@@ -126,6 +126,14 @@ class Shifts(unittest.TestCase):
                 "idle: nothing\npress R1C1: R1C1\npress R1C2: R1C2\nidle: nothing\n",
         })
 
+    def test_a_file_of_the_owners_that_is_in_the_way_is_named_and_kept(self):
+        mine = self.reports / ".incoming/old/mine.txt"
+        mine.parent.mkdir(parents=True)
+        mine.write_text("mine")
+        self.assertEqual(self.start_alone(), (1, "matrix-short-finder: can't use the reports folder: "
+                         f"{mine} is in the way, as a shift keeps .incoming for itself\n"))
+        self.assertEqual(mine.read_text(), "mine")
+
     def test_a_retest_overwrites_nothing_after_an_earlier_one_is_moved_away(self):
         first, second = Board("KB-1", "1", cut_off={(1, 1)}), Board("KB-1", "1", stuck={(1, 1)})
         self.assertEqual(self.shift([first, second]), (0, ""))
