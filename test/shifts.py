@@ -15,6 +15,13 @@ PORT = int(os.environ["PORT"])
 CUT_NOTICE = "[CUT: the rest didn't fit within the size limit]\n"
 BLOCK = 4096
 
+# All that a killed shift can leave, and the type that contents() gives it.
+HALF_WRITTEN = {
+    ".incoming": type(None),
+    ".incoming/scans.txt": bytes,
+    ".incoming/report.txt": bytes,
+}
+
 
 def shorted(serial, size):
     """A square board whose rows are all joined, and so are its columns."""
@@ -46,6 +53,28 @@ def space_taken(folder):
     )
 
 
+def contents(folder):
+    """All that's in a folder: a file's bytes, a link's target, or None for a folder."""
+    return {
+        str(path.relative_to(folder)):
+            path.readlink() if path.is_symlink() else None if path.is_dir() else path.read_bytes()
+        for path in folder.rglob("*")
+    }
+
+
+def plant(draw, path, depth):
+    """Puts a drawn file, link or tree at path, with names like those that a shift uses."""
+    match draw.choice(["file", "link"] + ["folder"] * 3 * depth):
+        case "file":
+            path.write_text("mine")
+        case "link":
+            path.symlink_to(draw.choice(["gone", "..", "../OLD/1", "../OLD/1/report.txt"]))
+        case "folder":
+            path.mkdir()
+            for name in draw.sample(["scans.txt", "report.txt", "1", "\udcfc"], draw.randrange(3)):
+                plant(draw, path / name, depth - 1)
+
+
 def descendants(pid):
     for child in Path(f"/proc/{pid}/task/{pid}/children").read_text().split():
         yield int(child)
@@ -63,7 +92,7 @@ class Shifts(unittest.TestCase):
         """Returns the exit code and the errors. Each release is noted with the report on disk."""
 
         def on_release(serial, verdict):
-            latest = max((self.reports / serial).iterdir(), key=lambda test: int(test.name))
+            latest = max((self.reports / serial).glob("[0-9]*"), key=lambda test: int(test.name))
             self.released.append((verdict, (latest / "report.txt").read_text()))
             at_release()
 
@@ -133,6 +162,47 @@ class Shifts(unittest.TestCase):
         self.assertEqual(self.start_alone(), (1, "matrix-short-finder: can't use the reports folder: "
                          f"{mine} is in the way, as a shift keeps .incoming for itself\n"))
         self.assertEqual(mine.read_text(), "mine")
+
+    def drawn_trees(self):
+        """Gives each case a reports folder with one filed test, and a name to plant a tree at."""
+        top = self.reports
+        names = [".incoming", ".incoming", ".incoming.old", "KB-1"]
+        for seed in range(120):
+            self.reports = self.command[-1] = top / str(seed)
+            (self.reports / "OLD/1").mkdir(parents=True)
+            (self.reports / "OLD/1/report.txt").write_text("PASS OLD\n")
+            yield random.Random(seed), names[seed % len(names)]
+
+    def test_a_shift_starts_by_removing_a_half_written_test_or_nothing(self):
+        for draw, name in self.drawn_trees():
+            plant(draw, self.reports / name, 2)
+            before = contents(self.reports)
+            reserved = {path for path in before if path.split("/")[0] in HALF_WRITTEN}
+            others = [path for path in reserved if type(before[path]) != HALF_WRITTEN.get(path)]
+            with self.subTest(before=before):
+                if others:
+                    code, errors = self.start_alone()
+                    self.assertEqual((code, contents(self.reports)), (1, before))
+                    named = errors.partition(f"{self.reports}/")[2].partition(" is in the way")[0]
+                    self.assertIn(named.replace("\ufffd", "\udcfc"), others)
+                else:
+                    self.expect_start()
+                    kept = {path: before[path] for path in before.keys() - reserved}
+                    self.assertEqual(contents(self.reports), kept)
+
+    def test_nothing_that_is_put_there_during_a_shift_is_removed_or_changed(self):
+        for draw, name in self.drawn_trees():
+            before = {}
+
+            def plant_once():
+                if not before:
+                    plant(draw, self.reports / name, 2)
+                    before.update(contents(self.reports))
+
+            serials = ["OLD", *draw.sample(["OLD", "KB-1"], 2)]
+            self.shift([Board(serial, "1") for serial in serials], at_release=plant_once)
+            with self.subTest(before=before):
+                self.assertLessEqual(before.items(), contents(self.reports).items())
 
     def test_a_retest_overwrites_nothing_after_an_earlier_one_is_moved_away(self):
         first, second = Board("KB-1", "1", cut_off={(1, 1)}), Board("KB-1", "1", stuck={(1, 1)})
