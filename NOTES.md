@@ -17,7 +17,8 @@
 4. Rework is told of every fault that the scans do show, unless the report says that it was cut.
 5. No board leaves the fixture, released or for rework, until its report is filed.
 6. No filed report is larger than the limit, and one that has been cut says so.
-7. The reports folder never grows past its limit, and nothing that was filed is overwritten.
+7. The reports folder never grows past its limit. A shift never deletes or overwrites a filed report,
+   or a file of the owner's.
 8. With a map, a trace is never said to be broken at a place beyond which a key on that branch read
    when pressed.
 9. A map never changes the verdict of a board that it fits, and one that it doesn't fit gets none. So a

@@ -18,6 +18,13 @@ import (
 // A test is written here, and then renamed into place whole. No serial's folder starts with a dot.
 const incomingName = ".incoming"
 
+// All that a half-written test can consist of, and the type of each. Nothing else is ever removed.
+var halfWritten = map[string]fs.FileMode{
+	incomingName:                 fs.ModeDir,
+	incomingName + "/scans.txt":  0,
+	incomingName + "/report.txt": 0,
+}
+
 // Small files and folders take far more of a disk than their bytes, so space is counted in blocks.
 const blockBytes = 4096
 
@@ -76,10 +83,48 @@ func (f *Filer) takeOver() error {
 		return err
 	}
 	// A shift that was killed may have left half a test.
-	if err := os.RemoveAll(filepath.Join(f.folder, incomingName)); err != nil {
+	if err := f.clear(incomingName); err != nil {
 		return err
 	}
 	return f.measure()
+}
+
+// clear removes a half-written test. If anything else is under that name, it removes nothing.
+func (f *Filer) clear(name string) error {
+	var ours []string
+	var other string
+	err := filepath.WalkDir(filepath.Join(f.folder, name), func(path string, entry fs.DirEntry, err error) error {
+		if err != nil {
+			return unlessGone(path, err)
+		}
+		within, err := filepath.Rel(f.folder, path)
+		if kind, isOurs := halfWritten[within]; isOurs && kind == entry.Type() {
+			ours = append(ours, path)
+		} else {
+			other = path
+		}
+		return err
+	})
+	if other != "" {
+		return fmt.Errorf("%s is in the way, as a shift keeps %s for itself", other, name)
+	}
+	for i := len(ours) - 1; i >= 0 && err == nil; i-- {
+		err = unlessGone(ours[i], os.Remove(ours[i]))
+	}
+	return err
+}
+
+// unlessGone drops an error about something that's no longer there, since it may be moved at any time.
+func unlessGone(path string, err error) error {
+	if err != nil && isGone(path) {
+		return nil
+	}
+	return err
+}
+
+func isGone(path string) bool {
+	_, err := os.Lstat(path)
+	return errors.Is(err, fs.ErrNotExist)
 }
 
 // Close unlocks the folder. Everything that was filed is already on the disk.
@@ -111,12 +156,15 @@ func (f *Filer) File(_ context.Context, serial string, scans string, report stri
 
 	number := strconv.Itoa(lastNumber(earlier) + 1)
 	incoming := filepath.Join(f.folder, incomingName)
+	if err := os.Mkdir(incoming, 0o777); err != nil {
+		return "", err
+	}
 	err = writeTest(incoming, scans, report)
 	if err == nil {
 		err = f.moveIntoPlace(incoming, boardFolder, number)
 	}
 	if err != nil {
-		return "", errors.Join(err, os.RemoveAll(incoming))
+		return "", errors.Join(err, f.clear(incomingName))
 	}
 	return name + "/" + number, nil
 }
@@ -188,9 +236,6 @@ func (f *Filer) measure() error {
 }
 
 func writeTest(folder string, scans string, report string) error {
-	if err := os.Mkdir(folder, 0o777); err != nil {
-		return err
-	}
 	if err := writeFile(filepath.Join(folder, "scans.txt"), scans); err != nil {
 		return err
 	}

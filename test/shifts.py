@@ -184,7 +184,7 @@ class Shifts(unittest.TestCase):
                     code, errors = self.start_alone()
                     self.assertEqual((code, contents(self.reports)), (1, before))
                     named = errors.partition(f"{self.reports}/")[2].partition(" is in the way")[0]
-                    self.assertIn(named.replace("\ufffd", "\udcfc"), others)
+                    self.assertIn(named.replace("?", "\udcfc"), others)
                 else:
                     self.expect_start()
                     kept = {path: before[path] for path in before.keys() - reserved}
