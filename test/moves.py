@@ -4,19 +4,26 @@ import contextlib
 import itertools
 import multiprocessing
 import os
+import random
 import subprocess
 import time
 import unittest
 from pathlib import Path
+from subprocess import DEVNULL, PIPE
 
 from fixture import Board, listen, serve
 
 PORT = int(os.environ["PORT"])
+BLOCK = 4096
 
 
 def board(serial, column):
     """Its one key is silent, so both of its files differ from those of a board with another column."""
     return Board(serial, "0" * (column - 1) + "1", cut_off={(1, column)})
+
+
+def drawn_boards(draw):
+    return [board(f"KB-{draw.choice([1, 1, 2, column])}", column) for column in range(1, 151)]
 
 
 def whole_test(tested):
@@ -30,6 +37,7 @@ def whole_test(tested):
 def move(source, target):
     with contextlib.suppress(FileNotFoundError):
         os.rename(source, target)
+        return True
 
 
 # A job is called over and over, with the reports folder, the archive and a count of its rounds.
@@ -42,14 +50,34 @@ def move_boards(reports, archive, round):
             move(f"{reports}/{name}", f"{archive}/{round}-{name}/{name}")
 
 
+def snatch_one_board(reports, archive, round):
+    """It doesn't look first, so it takes the folder the moment that it's made."""
+    os.mkdir(f"{archive}/{round}")
+    for _ in range(1000):
+        if move(f"{reports}/KB-1", f"{archive}/{round}/KB-1"):
+            return
+
+
+def move_tests_and_prune(reports, archive, round):
+    for name in os.listdir(reports):
+        if not name.startswith("."):
+            for number in os.listdir(f"{reports}/{name}"):
+                os.makedirs(f"{archive}/{round}/{name}", exist_ok=True)
+                move(f"{reports}/{name}/{number}", f"{archive}/{round}/{name}/{number}")
+            with contextlib.suppress(OSError):
+                os.rmdir(f"{reports}/{name}")
+
+
 @contextlib.contextmanager
-def running(job, reports, archive):
+def running(job, reports, archive, longest_pause):
     def work():
         deadline = time.monotonic() + 120
         for round in itertools.count():
             if is_over.value or time.monotonic() > deadline:
                 return
             job(str(reports), str(archive), round)
+            if longest_pause:
+                time.sleep(random.uniform(0, longest_pause))
 
     forks = multiprocessing.get_context("fork")
     is_over = forks.RawValue("b", False)
@@ -67,17 +95,28 @@ class Moves(unittest.TestCase):
     def setUp(self):
         self.cases = (Path(self._testMethodName, str(number)) for number in itertools.count())
 
-    def shift(self, job, boards):
+    def shift(self, job, boards, longest_pause=0, room_for=1000):
         """Expects every board to be released. Returns the tests that are filed, here or there."""
         case = next(self.cases)
         reports, archive, released = case / "reports", case / "archive", []
         reports.mkdir(parents=True)
         archive.mkdir()
         command = [os.environ["PROGRAM"], "--fixture", f"127.0.0.1:{PORT}", "--reports", reports]
-        with running(job, reports, archive), listen(PORT) as listener, subprocess.Popen(
-            command, stdout=subprocess.DEVNULL, stderr=subprocess.PIPE, text=True
-        ) as program:
-            serve(listener, boards, lambda serial, verdict: released.append(serial))
+        command += ["--max-folder-bytes", str(room_for * 4 * BLOCK)]
+
+        def on_release(serial, _):
+            """The next board waits until the job has made room for it."""
+            released.append(serial)
+            deadline = time.monotonic() + 60
+            while len(os.listdir(reports)) >= room_for and time.monotonic() < deadline:
+                pass
+
+        with (
+            running(job, reports, archive, longest_pause),
+            listen(PORT) as listener,
+            subprocess.Popen(command, stdout=DEVNULL, stderr=PIPE, text=True) as program,
+        ):
+            serve(listener, boards, on_release)
             errors = program.communicate(timeout=60)[1]
         self.assertEqual((program.returncode, errors, len(released)), (0, "", len(boards)))
 
@@ -91,6 +130,18 @@ class Moves(unittest.TestCase):
     def test_a_board_is_retested_while_its_folder_is_moved_away(self):
         boards = [board("KB-1", column) for column in range(1, 201)]
         self.assertCountEqual(self.shift(move_boards, boards), map(whole_test, boards))
+
+    def test_each_test_is_filed_once_and_whole_however_folders_are_moved_away(self):
+        jobs = [move_boards, snatch_one_board, move_tests_and_prune]
+        for seed, (job, pause) in enumerate(itertools.product(jobs, [0, 0.003])):
+            with self.subTest(job=job.__name__, pause=pause):
+                boards = drawn_boards(random.Random(seed))
+                self.assertCountEqual(self.shift(job, boards, pause), map(whole_test, boards))
+
+    def test_a_folder_that_seems_full_is_counted_again_while_it_is_emptied(self):
+        boards = [board(f"KB-{column}", column) for column in range(1, 501)]
+        filed = self.shift(move_boards, boards, longest_pause=0.002, room_for=3)
+        self.assertCountEqual(filed, map(whole_test, boards))
 
 
 unittest.main()
