@@ -63,7 +63,9 @@
 - No shift starts if part of the folder can't be read, and so can't be counted. On a disk of its own
   that has a lost+found, use a folder below the top.
 - A test's number is one more than the highest in its board's folder, so it starts again from 1 once
-  that folder has been moved away.
+  that folder has been moved away. If it's moved just as a retest is filed, that goes in a new folder.
+- A filing that finds something missing or is denied is tried again, since that's how a move looks.
+  The shift stops after 100 tries for one board, and at once for any other error.
 - Only one shift at a time can file in a folder. Links in its path are followed once, when the shift
   starts.
 - The reports folder is made if it's missing, even if the options or the map are then refused. The

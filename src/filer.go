@@ -10,6 +10,7 @@ import (
 	"os"
 	"os/signal"
 	"path/filepath"
+	"slices"
 	"strconv"
 	"strings"
 	"syscall"
@@ -18,12 +19,23 @@ import (
 // A test is written here, and then renamed into place whole. No serial's folder starts with a dot.
 const incomingName = ".incoming"
 
+// A new board's folder is written here with its first test in it, so it can't be moved away empty.
+const incomingBoardName = ".incoming-board"
+
 // All that a half-written test can consist of, and the type of each. Nothing else is ever removed.
 var halfWritten = map[string]fs.FileMode{
 	incomingName:                 fs.ModeDir,
 	incomingName + "/scans.txt":  0,
 	incomingName + "/report.txt": 0,
+
+	incomingBoardName:                   fs.ModeDir,
+	incomingBoardName + "/1":            fs.ModeDir,
+	incomingBoardName + "/1/scans.txt":  0,
+	incomingBoardName + "/1/report.txt": 0,
 }
+
+// An error that lasts for this many tries isn't put down to reports being moved.
+const maxTries = 100
 
 // Small files and folders take far more of a disk than their bytes, so space is counted in blocks.
 const blockBytes = 4096
@@ -83,7 +95,7 @@ func (f *Filer) takeOver() error {
 		return err
 	}
 	// A shift that was killed may have left half a test.
-	if err := f.clear(incomingName); err != nil {
+	if err := errors.Join(f.clear(incomingName), f.clear(incomingBoardName)); err != nil {
 		return err
 	}
 	return f.measure()
@@ -142,31 +154,63 @@ func (f *Filer) File(_ context.Context, serial string, scans string, report stri
 	}
 
 	name := folderName(serial)
-	boardFolder := filepath.Join(f.folder, name)
-	needed := blockBytes + spaceFor(len(scans)) + spaceFor(len(report))
+	for try := 1; ; try++ {
+		number, err := f.tryFile(filepath.Join(f.folder, name), scans, report)
+		if err == nil {
+			return name + "/" + number, nil
+		}
+		if !mayBeAMove(err) || try == maxTries {
+			return "", err
+		}
+	}
+}
+
+// What's moved out of the reports folder also leaves the sandbox, so a call on its way there is denied.
+func mayBeAMove(err error) bool {
+	return errors.Is(err, fs.ErrNotExist) || errors.Is(err, fs.ErrPermission) || errors.Is(err, syscall.EXDEV)
+}
+
+// tryFile files a test in the board's folder as it is now, and returns the test's number.
+func (f *Filer) tryFile(boardFolder string, scans string, report string) (string, error) {
 	earlier, err := os.ReadDir(boardFolder)
-	if errors.Is(err, fs.ErrNotExist) {
-		needed += blockBytes
-	} else if err != nil {
+	isNew := errors.Is(err, fs.ErrNotExist)
+	if err != nil && !isNew {
 		return "", err
+	}
+	number := strconv.Itoa(lastNumber(earlier) + 1)
+	needed := blockBytes + spaceFor(len(scans)) + spaceFor(len(report))
+	if isNew {
+		number, needed = "1", needed+blockBytes
 	}
 	if err := f.reserve(needed); err != nil {
 		return "", err
 	}
 
-	number := strconv.Itoa(lastNumber(earlier) + 1)
-	incoming := filepath.Join(f.folder, incomingName)
-	if err := os.Mkdir(incoming, 0o777); err != nil {
-		return "", err
+	if isNew {
+		return number, f.fileWhole(incomingBoardName, number, boardFolder, scans, report)
 	}
-	err = writeTest(incoming, scans, report)
+	return number, f.fileWhole(incomingName, ".", filepath.Join(boardFolder, number), scans, report)
+}
+
+// fileWhole makes the named folder with the test at `within`, and then renames that folder to target.
+func (f *Filer) fileWhole(name string, within string, target string, scans string, report string) error {
+	incoming := filepath.Join(f.folder, name)
+	if err := os.Mkdir(incoming, 0o777); err != nil {
+		return err
+	}
+	test := filepath.Join(incoming, within)
+	err := writeTest(test, scans, report)
+	if err == nil && test != incoming {
+		err = syncFolder(incoming)
+	}
 	if err == nil {
-		err = f.moveIntoPlace(incoming, boardFolder, number)
+		changed := slices.Compact([]string{filepath.Dir(target), f.folder})
+		err = syncAfter(func() error { return renameNew(incoming, target) }, changed...)
 	}
 	if err != nil {
-		return "", errors.Join(err, f.clear(incomingName))
+		return errors.Join(err, f.clear(name))
 	}
-	return name + "/" + number, nil
+	return nil
 }
 
 // folderName escapes a serial number, so that each has its own folder directly inside the reports
@@ -221,7 +265,7 @@ func (f *Filer) measure() error {
 			return err
 		case errors.Is(err, fs.ErrNotExist): // It was moved away during the count.
 		case err != nil:
-			return err
+			return unlessGone(path, err)
 		case info.IsDir():
 			used += blockBytes
 		default:
@@ -236,6 +280,9 @@ func (f *Filer) measure() error {
 }
 
 func writeTest(folder string, scans string, report string) error {
+	if err := os.MkdirAll(folder, 0o777); err != nil {
+		return err
+	}
 	if err := writeFile(filepath.Join(folder, "scans.txt"), scans); err != nil {
 		return err
 	}
@@ -245,15 +292,29 @@ func writeTest(folder string, scans string, report string) error {
 	return syncFolder(folder)
 }
 
-// moveIntoPlace can't overwrite an earlier test, since a rename never replaces a folder with files.
-func (f *Filer) moveIntoPlace(incoming string, boardFolder string, number string) error {
-	if err := os.MkdirAll(boardFolder, 0o777); err != nil {
+// renameNew can't overwrite an earlier test, since a rename never replaces a folder with files.
+func renameNew(from string, to string) error {
+	if _, err := os.Lstat(to); err == nil {
+		return &os.LinkError{Op: "rename", Old: from, New: to, Err: syscall.EEXIST}
+	}
+	return os.Rename(from, to)
+}
+
+// syncAfter makes a change in some folders, and syncs them. It opens them first, since they may be
+// moved away as soon as the change is made.
+func syncAfter(change func() error, paths ...string) error {
+	if len(paths) == 0 {
+		return change()
+	}
+	folder, err := os.Open(paths[0])
+	if err != nil {
 		return err
 	}
-	if err := os.Rename(incoming, filepath.Join(boardFolder, number)); err != nil {
+	defer folder.Close()
+	if err := syncAfter(change, paths[1:]...); err != nil {
 		return err
 	}
-	return errors.Join(syncFolder(boardFolder), syncFolder(f.folder))
+	return folder.Sync()
 }
 
 func writeFile(path string, text string) error {

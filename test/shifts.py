@@ -20,6 +20,10 @@ HALF_WRITTEN = {
     ".incoming": type(None),
     ".incoming/scans.txt": bytes,
     ".incoming/report.txt": bytes,
+    ".incoming-board": type(None),
+    ".incoming-board/1": type(None),
+    ".incoming-board/1/scans.txt": bytes,
+    ".incoming-board/1/report.txt": bytes,
 }
 
 
@@ -140,6 +144,9 @@ class Shifts(unittest.TestCase):
         self.assertEqual(self.shift([Board("KB-1", "11", cut_off={(1, 2)})]), (0, ""))
         (self.reports / ".incoming").mkdir()
         (self.reports / ".incoming/scans.txt").write_text("idle: no")
+        (self.reports / ".incoming-board/1").mkdir(parents=True)
+        (self.reports / ".incoming-board/1/scans.txt").write_text("idle: nothing\n")
+        (self.reports / ".incoming-board/1/report.txt").write_text("PA")
         self.assertEqual(self.shift([Board("KB-1", "11")]), (0, ""))
         files = {
             str(path.relative_to(self.reports)): path.read_text()
@@ -166,12 +173,12 @@ class Shifts(unittest.TestCase):
     def drawn_trees(self):
         """Gives each case a reports folder with one filed test, and a name to plant a tree at."""
         top = self.reports
-        names = [".incoming", ".incoming", ".incoming.old", "KB-1"]
-        for seed in range(120):
+        names = [".incoming", ".incoming", ".incoming.old", "KB-1"] * 30 + [".incoming-board"] * 60
+        for seed, name in enumerate(names):
             self.reports = self.command[-1] = top / str(seed)
             (self.reports / "OLD/1").mkdir(parents=True)
             (self.reports / "OLD/1/report.txt").write_text("PASS OLD\n")
-            yield random.Random(seed), names[seed % len(names)]
+            yield random.Random(seed), name
 
     def test_a_shift_starts_by_removing_a_half_written_test_or_nothing(self):
         for draw, name in self.drawn_trees():
