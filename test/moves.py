@@ -68,6 +68,14 @@ def move_tests_and_prune(reports, archive, round):
                 os.rmdir(f"{reports}/{name}")
 
 
+def move_files(reports, archive, _):
+    """Moves every file to the same path in the archive."""
+    for folder, _, files in os.walk(reports):
+        for name in files:
+            os.makedirs(archive + folder.removeprefix(reports), exist_ok=True)
+            move(f"{folder}/{name}", f"{archive}{folder.removeprefix(reports)}/{name}")
+
+
 @contextlib.contextmanager
 def running(job, reports, archive, longest_pause):
     def work():
@@ -142,6 +150,13 @@ class Moves(unittest.TestCase):
         boards = [board(f"KB-{column}", column) for column in range(1, 501)]
         filed = self.shift(move_boards, boards, longest_pause=0.002, room_for=3)
         self.assertCountEqual(filed, map(whole_test, boards))
+
+    def expect_each_filed(self, job, boards, longest_pause=0):
+        filed = self.shift(job, boards, longest_pause)
+        self.assertEqual([tested.serial for tested in boards if whole_test(tested) not in filed], [])
+
+    def test_each_board_has_its_report_while_every_file_is_moved_away(self):
+        self.expect_each_filed(move_files, [board(f"KB-{column}", column) for column in range(1, 101)])
 
 
 unittest.main()
