@@ -68,12 +68,48 @@ def move_tests_and_prune(reports, archive, round):
                 os.rmdir(f"{reports}/{name}")
 
 
-def move_files(reports, archive, _):
-    """Moves every file to the same path in the archive."""
+def each_file(reports, archive):
+    """Gives every file, and the same path in the archive."""
     for folder, _, files in os.walk(reports):
         for name in files:
             os.makedirs(archive + folder.removeprefix(reports), exist_ok=True)
-            move(f"{folder}/{name}", f"{archive}{folder.removeprefix(reports)}/{name}")
+            yield f"{folder}/{name}", f"{archive}{folder.removeprefix(reports)}/{name}"
+
+
+def move_files(reports, archive, _):
+    for source, target in each_file(reports, archive):
+        move(source, target)
+
+
+def move_some_files(reports, archive, _):
+    for source, target in each_file(reports, archive):
+        if random.random() < 0.2:
+            move(source, target)
+
+
+def copy_files_and_delete(reports, archive, _):
+    """This is how files move to another disk."""
+    for source, target in each_file(reports, archive):
+        with contextlib.suppress(FileNotFoundError):
+            Path(target).write_bytes(Path(source).read_bytes())
+            os.remove(source)
+
+
+def move_files_and_prune(reports, archive, round):
+    move_files(reports, archive, round)
+    for folder, _, _ in os.walk(reports, topdown=False):
+        if folder != reports:
+            with contextlib.suppress(OSError):
+                os.rmdir(folder)
+
+
+def move_all_below_the_top(reports, archive, round):
+    """It doesn't spare the names that start with a dot."""
+    for name in os.listdir(reports):
+        with contextlib.suppress(FileNotFoundError):
+            for inner in os.listdir(f"{reports}/{name}"):
+                os.makedirs(f"{archive}/{round}/{name}", exist_ok=True)
+                move(f"{reports}/{name}/{inner}", f"{archive}/{round}/{name}/{inner}")
 
 
 @contextlib.contextmanager
@@ -157,6 +193,17 @@ class Moves(unittest.TestCase):
 
     def test_each_board_has_its_report_while_every_file_is_moved_away(self):
         self.expect_each_filed(move_files, [board(f"KB-{column}", column) for column in range(1, 101)])
+
+    def test_each_board_has_its_report_however_files_are_moved_away(self):
+        jobs = [move_files, move_some_files, copy_files_and_delete, move_all_below_the_top]
+        for seed, (job, pause) in enumerate(itertools.product(jobs, [0, 0.003])):
+            with self.subTest(job=job.__name__, pause=pause):
+                self.expect_each_filed(job, drawn_boards(random.Random(seed)), pause)
+
+    # A retest would start again from 1, and this job would move it on top of the first test.
+    def test_each_board_has_its_report_while_emptied_folders_are_removed_too(self):
+        boards = [board(f"KB-{column}", column) for column in range(1, 151)]
+        self.expect_each_filed(move_files_and_prune, boards)
 
 
 unittest.main()
