@@ -15,7 +15,8 @@
 3. Rework is never sent after a fault that the scans don't show. Every fault names a row or a column
    that shows it, by its number or by the label of a key on it.
 4. Rework is told of every fault that the scans do show, unless the report says that it was cut.
-5. No board leaves the fixture, released or for rework, until its report is filed.
+5. No board leaves the fixture, released or for rework, until its report is filed, even while reports
+   are being moved away. Its whole report and scans must each have stood under their own names in SERIAL/N.
 6. No filed report is larger than the limit, and one that has been cut says so.
 7. The reports folder never grows past its limit. A shift never deletes or overwrites a filed report,
    or a file of the owner's.
@@ -65,7 +66,10 @@
 - A test's number is one more than the highest in its board's folder, so it starts again from 1 once
   that folder has been moved away. If it's moved just as a retest is filed, that goes in a new folder.
 - A filing that finds something missing or is denied is tried again, since that's how a move looks.
-  The shift stops after 100 tries for one board, and at once for any other error.
+  The shift stops after 100 tries for one board, and at once for an error such as a full disk.
+- A test's two files appear together, until a job takes one as it's being filed. The shift then files that
+  test again under the next number, and from there on puts the scans in place just before the report. It
+  goes back to filing them together if a folder is moved from under it.
 - Only one shift at a time can file in a folder. Links in its path are followed once, when the shift
   starts.
 - The reports folder is made if it's missing, even if the options or the map are then refused. The

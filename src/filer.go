@@ -14,6 +14,7 @@ import (
 	"strconv"
 	"strings"
 	"syscall"
+	"unsafe"
 )
 
 // A test is written here, and then renamed into place whole. No serial's folder starts with a dot.
@@ -40,6 +41,13 @@ const maxTries = 100
 // Small files and folders take far more of a disk than their bytes, so space is counted in blocks.
 const blockBytes = 4096
 
+// These are Linux's, and Go's syscall package lacks them.
+const (
+	oTmpfile        = 0x400000 | syscall.O_DIRECTORY
+	atFdcwd         = -100
+	atSymlinkFollow = 0x400
+)
+
 // A write past the system's limit on file size then fails like any other, and doesn't kill the filer.
 func init() {
 	signal.Ignore(syscall.SIGXFSZ)
@@ -52,7 +60,15 @@ type Filer struct {
 	maxFileBytes   int
 	maxFolderBytes int
 	usedBytes      int
+
+	// A job that moves folders can't split a test that's filed whole, and one that moves files can't
+	// take one early if they're filed singly. So the last try that was upset picks which way is used.
+	filesAreTaken bool
 }
+
+type testFile struct{ name, text string }
+
+var errTaken = errors.New("its files were moved away as they were being filed")
 
 // FilerOpen locks the folder, since a second filer would make the count of its space wrong.
 func FilerOpen(path string, maxFileBytes Int, maxFolderBytes Int) (*Filer, error) {
@@ -154,12 +170,16 @@ func (f *Filer) File(_ context.Context, serial string, scans string, report stri
 	}
 
 	name := folderName(serial)
+	files := []testFile{{"scans.txt", scans}, {"report.txt", report}}
 	for try := 1; ; try++ {
-		number, err := f.tryFile(filepath.Join(f.folder, name), scans, report)
+		number, err := f.tryFile(files, filepath.Join(f.folder, name))
 		if err == nil {
 			return name + "/" + number, nil
 		}
-		if !mayBeAMove(err) || try == maxTries {
+		f.filesAreTaken = errors.Is(err, errTaken)
+		// Some disks have no unnamed files, and there a test can only be filed whole.
+		isWorthRetrying := f.filesAreTaken || mayBeAMove(err) || errors.Is(err, errors.ErrUnsupported)
+		if !isWorthRetrying || try == maxTries {
 			return "", err
 		}
 	}
@@ -171,14 +191,17 @@ func mayBeAMove(err error) bool {
 }
 
 // tryFile files a test in the board's folder as it is now, and returns the test's number.
-func (f *Filer) tryFile(boardFolder string, scans string, report string) (string, error) {
+func (f *Filer) tryFile(files []testFile, boardFolder string) (string, error) {
 	earlier, err := os.ReadDir(boardFolder)
 	isNew := errors.Is(err, fs.ErrNotExist)
 	if err != nil && !isNew {
 		return "", err
 	}
 	number := strconv.Itoa(lastNumber(earlier) + 1)
-	needed := blockBytes + spaceFor(len(scans)) + spaceFor(len(report))
+	needed := blockBytes
+	for _, file := range files {
+		needed += spaceFor(len(file.text))
+	}
 	if isNew {
 		number, needed = "1", needed+blockBytes
 	}
@@ -186,31 +209,84 @@ func (f *Filer) tryFile(boardFolder string, scans string, report string) (string
 		return "", err
 	}
 
-	if isNew {
-		return number, f.fileWhole(incomingBoardName, number, boardFolder, scans, report)
+	test := filepath.Join(boardFolder, number)
+	switch {
+	case f.filesAreTaken && isNew:
+		return number, f.fileSingly(files, boardFolder, test)
+	case f.filesAreTaken:
+		return number, f.fileSingly(files, test)
+	case isNew:
+		return number, f.fileWhole(files, incomingBoardName, number, boardFolder)
+	default:
+		return number, f.fileWhole(files, incomingName, ".", test)
 	}
-	return number, f.fileWhole(incomingName, ".", filepath.Join(boardFolder, number), scans, report)
 }
 
-// fileWhole makes the named folder with the test at `within`, and then renames that folder to target.
-func (f *Filer) fileWhole(name string, within string, target string, scans string, report string) error {
+// fileWhole makes the named folder with the files at `within`, and then renames it to target.
+func (f *Filer) fileWhole(files []testFile, name string, within string, target string) (err error) {
 	incoming := filepath.Join(f.folder, name)
 	if err := os.Mkdir(incoming, 0o777); err != nil {
 		return err
 	}
-	test := filepath.Join(incoming, within)
-	err := writeTest(test, scans, report)
-	if err == nil && test != incoming {
-		err = syncFolder(incoming)
+	defer func() {
+		if err != nil {
+			err = errors.Join(err, f.clear(name))
+		}
+	}()
+
+	folder, err := writeIncoming(files, incoming, within)
+	if mayBeAMove(err) {
+		return fmt.Errorf("%w: %w", errTaken, err)
+	} else if err != nil {
+		return err
 	}
-	if err == nil {
-		changed := slices.Compact([]string{filepath.Dir(target), f.folder})
-		err = syncAfter(func() error { return renameNew(incoming, target) }, changed...)
+	defer folder.Close()
+	// A test that has already lost a file needn't be left in the board's folder.
+	if !holds(folder, within, files) {
+		return errTaken
 	}
-	if err != nil {
-		return errors.Join(err, f.clear(name))
+	rename := func() error { return renameNew(incoming, target) }
+	if err := syncAfter(rename, filepath.Dir(target), f.folder); err != nil {
+		return err
+	}
+	// A file that's there now has stood under its own name. One that's missing may never have.
+	if !holds(folder, within, files) {
+		return errTaken
 	}
 	return nil
+}
+
+// fileSingly makes the folders, and puts the files in the last. A file has no name until it's whole and
+// gets its own, so nothing can take it early.
+func (f *Filer) fileSingly(files []testFile, folders ...string) error {
+	var unnamed []*os.File
+	for _, file := range files {
+		written, err := os.OpenFile(f.folder, os.O_WRONLY|oTmpfile, 0o666)
+		if err != nil {
+			return err
+		}
+		defer written.Close()
+		if err := writeSynced(written, file.text); err != nil {
+			return err
+		}
+		unnamed = append(unnamed, written)
+	}
+
+	for _, folder := range folders {
+		if err := os.Mkdir(folder, 0o777); err != nil {
+			return err
+		}
+	}
+	test := folders[len(folders)-1]
+	return syncAfter(func() error {
+		for i, file := range files {
+			if err := link(unnamed[i], filepath.Join(test, file.name)); err != nil {
+				return err
+			}
+		}
+		// Each file's count of names has changed too.
+		return errors.Join(unnamed[0].Sync(), unnamed[1].Sync())
+	}, test, filepath.Dir(test), f.folder)
 }
 
 // folderName escapes a serial number, so that each has its own folder directly inside the reports
@@ -279,17 +355,44 @@ func (f *Filer) measure() error {
 	return err
 }
 
-func writeTest(folder string, scans string, report string) error {
-	if err := os.MkdirAll(folder, 0o777); err != nil {
-		return err
+// writeIncoming puts the files on the disk at `within`, and returns the incoming folder, open.
+func writeIncoming(files []testFile, incoming string, within string) (*os.File, error) {
+	test := filepath.Join(incoming, within)
+	if err := os.MkdirAll(test, 0o777); err != nil {
+		return nil, err
 	}
-	if err := writeFile(filepath.Join(folder, "scans.txt"), scans); err != nil {
-		return err
+	err := syncAfter(func() error {
+		for _, file := range files {
+			if err := writeFile(filepath.Join(test, file.name), file.text); err != nil {
+				return err
+			}
+		}
+		return nil
+	}, test, incoming)
+	if err != nil {
+		return nil, err
 	}
-	if err := writeFile(filepath.Join(folder, "report.txt"), report); err != nil {
-		return err
+	return os.Open(incoming)
+}
+
+// holds looks for the files in an open folder, wherever that has been moved to.
+func holds(folder *os.File, within string, files []testFile) bool {
+	return !slices.ContainsFunc(files, func(file testFile) bool {
+		return syscall.Faccessat(int(folder.Fd()), filepath.Join(within, file.name), syscall.F_OK, 0) != nil
+	})
+}
+
+// link gives an unnamed file a name that's free. Go has no linkat of its own.
+func link(unnamed *os.File, path string) error {
+	from, to := []byte(fmt.Sprintf("/proc/self/fd/%d\x00", unnamed.Fd())), []byte(path+"\x00")
+	cwd := atFdcwd
+	_, _, errno := syscall.Syscall6(syscall.SYS_LINKAT,
+		uintptr(cwd), uintptr(unsafe.Pointer(&from[0])),
+		uintptr(cwd), uintptr(unsafe.Pointer(&to[0])), atSymlinkFollow, 0)
+	if errno != 0 {
+		return &fs.PathError{Op: "link", Path: path, Err: errno}
 	}
-	return syncFolder(folder)
+	return nil
 }
 
 // renameNew can't overwrite an earlier test, since a rename never replaces a folder with files.
@@ -305,6 +408,9 @@ func renameNew(from string, to string) error {
 func syncAfter(change func() error, paths ...string) error {
 	if len(paths) == 0 {
 		return change()
+	}
+	if slices.Contains(paths[1:], paths[0]) {
+		return syncAfter(change, paths[1:]...)
 	}
 	folder, err := os.Open(paths[0])
 	if err != nil {
@@ -322,14 +428,10 @@ func writeFile(path string, text string) error {
 	if err != nil {
 		return err
 	}
-	_, err = file.WriteString(text)
-	return errors.Join(err, file.Sync(), file.Close())
+	return errors.Join(writeSynced(file, text), file.Close())
 }
 
-func syncFolder(path string) error {
-	folder, err := os.Open(path)
-	if err != nil {
-		return err
-	}
-	return errors.Join(folder.Sync(), folder.Close())
+func writeSynced(file *os.File, text string) error {
+	_, err := file.WriteString(text)
+	return errors.Join(err, file.Sync())
 }

@@ -10,8 +10,9 @@ pub port Filing {
   Filer.open(folder: grants.Writable, max_file_bytes: Int, max_folder_bytes: Int) -> Filer
     fails glue.LibraryError
 
-  // Files both texts or neither, and returns once they're on the disk. The result is their folder
-  // within the reports folder, such as "KB-1/2" for the second test of board KB-1.
+  // Succeeds once both texts are on the disk, and each has stood whole under its own name, even if
+  // it was then moved away. The result is their folder within the reports folder, such as "KB-1/2"
+  // for the second test of board KB-1.
   Filer.file(edit self, serial: Str, scans: Str, report: Str) within forever
     -> ok(Text) | failed(glue.LibraryError)
 }

@@ -175,8 +175,8 @@ class Moves(unittest.TestCase):
         boards = [board("KB-1", column) for column in range(1, 201)]
         self.assertCountEqual(self.shift(move_boards, boards), map(whole_test, boards))
 
-    def test_each_test_is_filed_once_and_whole_however_folders_are_moved_away(self):
-        jobs = [move_boards, snatch_one_board, move_tests_and_prune]
+    def test_each_test_is_filed_once_and_whole_however_boards_are_moved_away(self):
+        jobs = [move_boards, snatch_one_board]
         for seed, (job, pause) in enumerate(itertools.product(jobs, [0, 0.003])):
             with self.subTest(job=job.__name__, pause=pause):
                 boards = drawn_boards(random.Random(seed))
@@ -196,6 +196,7 @@ class Moves(unittest.TestCase):
 
     def test_each_board_has_its_report_however_files_are_moved_away(self):
         jobs = [move_files, move_some_files, copy_files_and_delete, move_all_below_the_top]
+        jobs += [move_tests_and_prune]
         for seed, (job, pause) in enumerate(itertools.product(jobs, [0, 0.003])):
             with self.subTest(job=job.__name__, pause=pause):
                 self.expect_each_filed(job, drawn_boards(random.Random(seed)), pause)
