@@ -1,5 +1,7 @@
 #!/usr/bin/env python3
-"""Runs the built program, $PROGRAM, while a job moves its reports away as fast as it can."""
+"""Runs the built program, $PROGRAM, while a job moves its reports away as fast as it can.
+
+On an overloaded machine, a file can very rarely go astray as README.md's Limits describe."""
 import contextlib
 import itertools
 import multiprocessing
@@ -87,6 +89,12 @@ def move_some_files(reports, archive, _):
             move(source, target)
 
 
+def move_scans(reports, archive, _):
+    for source, target in each_file(reports, archive):
+        if source.endswith("scans.txt"):
+            move(source, target)
+
+
 def copy_files_and_delete(reports, archive, _):
     """This is how files move to another disk."""
     for source, target in each_file(reports, archive):
@@ -139,10 +147,10 @@ class Moves(unittest.TestCase):
     def setUp(self):
         self.cases = (Path(self._testMethodName, str(number)) for number in itertools.count())
 
-    def shift(self, job, boards, longest_pause=0, room_for=1000):
-        """Expects every board to be released. Returns the tests that are filed, here or there."""
-        case = next(self.cases)
-        reports, archive, released = case / "reports", case / "archive", []
+    def run_beside(self, job, boards, longest_pause=0, room_for=1000):
+        """Returns the exit code, the errors and how many boards were released."""
+        self.case = next(self.cases)
+        reports, archive, released = self.case / "reports", self.case / "archive", []
         reports.mkdir(parents=True)
         archive.mkdir()
         command = [os.environ["PROGRAM"], "--fixture", f"127.0.0.1:{PORT}", "--reports", reports]
@@ -162,10 +170,13 @@ class Moves(unittest.TestCase):
         ):
             serve(listener, boards, on_release)
             errors = program.communicate(timeout=60)[1]
-        self.assertEqual((program.returncode, errors, len(released)), (0, "", len(boards)))
+        return program.returncode, errors, len(released)
 
+    def shift(self, job, boards, longest_pause=0, room_for=1000):
+        """Expects every board to be released. Returns the tests that are filed, here or there."""
+        self.assertEqual(self.run_beside(job, boards, longest_pause, room_for), (0, "", len(boards)))
         tests = {}
-        for top in [reports, archive]:
+        for top in [self.case / "reports", self.case / "archive"]:
             for folder in top.glob("**/KB-*/[0-9]*"):
                 files = {file.name: file.read_text() for file in folder.iterdir()}
                 tests.setdefault(folder.relative_to(top), {}).update(files)
@@ -205,6 +216,14 @@ class Moves(unittest.TestCase):
     def test_each_board_has_its_report_while_emptied_folders_are_removed_too(self):
         boards = [board(f"KB-{column}", column) for column in range(1, 151)]
         self.expect_each_filed(move_files_and_prune, boards)
+
+    def test_the_folder_fills_no_further_than_its_limit_while_files_are_taken(self):
+        boards = [board(f"KB-{column % 5}", column) for column in range(1, 101)]
+        code, errors, _ = self.run_beside(move_scans, boards, room_for=25)
+        self.assertEqual(code, 1)
+        self.assertIn("the reports folder is full", errors)
+        # Each folder and each of these files takes one block.
+        self.assertLessEqual(len(list((self.case / "reports").rglob("*"))), 25 * 4)
 
 
 unittest.main()
