@@ -144,15 +144,10 @@ func (f *Filer) clear(name string) error {
 
 // unlessGone drops an error about something that's no longer there, since it may be moved at any time.
 func unlessGone(path string, err error) error {
-	if err != nil && isGone(path) {
+	if _, now := os.Lstat(path); errors.Is(now, fs.ErrNotExist) {
 		return nil
 	}
 	return err
-}
-
-func isGone(path string) bool {
-	_, err := os.Lstat(path)
-	return errors.Is(err, fs.ErrNotExist)
 }
 
 // Close unlocks the folder. Everything that was filed is already on the disk.
