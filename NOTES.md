@@ -2,9 +2,10 @@
 
 ## Open questions
 
-- If every key of a map is optional, is a board with no keys at all one of its variants? For now it
-  isn't a board, with or without a map, since it would pass with nothing pressed. The shift stops at
-  it, and `--explain` refuses scans that press no key.
+- Can the job that moves files away skip `.incoming` and `.incoming-board`? If it can't, a move that
+  the system holds up can very rarely take a filed report to the wrong place (README.md, Limits).
+  Always filing a test's files one at a time would stop that, but a kill or a moved folder could then
+  split a test. For now, they're filed together until a job is seen to take one.
 
 ## Rules that must always hold
 
@@ -58,7 +59,9 @@
   options are accepted with it, and do nothing.
 - The fixture has 30 seconds for each request but `NEXT`. If it fails during a test, nothing is filed
   for that board and it gets no verdict.
-- A serial number is one word of printable characters, and a board has at least one key.
+- A serial number is one word of printable characters.
+- A board with no keys is never a variant, even if every key is optional. The shift stops at it, with
+  or without a map, and `--explain` refuses scans that press no key.
 - The folder's space is counted in 4 KiB blocks, with one for each folder inside it. Nothing filed is
   ever deleted to make room, but moving old reports away makes room at once.
 - No shift starts if part of the folder can't be read, and so can't be counted. On a disk of its own
@@ -71,6 +74,6 @@
   test again under the next number, and from there on puts the scans in place just before the report. It
   goes back to filing them together if a folder is moved from under it.
 - Only one shift at a time can file in a folder. Links in its path are followed once, when the shift
-  starts.
+  starts. If its path has a newline, the shift goes on filing in it even if it's moved.
 - The reports folder is made if it's missing, even if the options or the map are then refused. The
   filer's sandbox does that before the program can look at them.
