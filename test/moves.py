@@ -7,16 +7,12 @@ import itertools
 import multiprocessing
 import os
 import random
-import subprocess
 import time
 import unittest
 from pathlib import Path
-from subprocess import DEVNULL, PIPE
 
-from fixture import Board, listen, serve
-
-PORT = int(os.environ["PORT"])
-BLOCK = 4096
+from fixture import Board
+from harness import BLOCK, run_shift
 
 
 def board(serial, column):
@@ -153,26 +149,20 @@ class Moves(unittest.TestCase):
         reports, archive, released = self.case / "reports", self.case / "archive", []
         reports.mkdir(parents=True)
         archive.mkdir()
-        command = [os.environ["PROGRAM"], "--fixture", f"127.0.0.1:{PORT}", "--reports", reports]
-        command += ["--max-folder-bytes", str(room_for * 4 * BLOCK)]
+        limit = ["--max-folder-bytes", str(room_for * 4 * BLOCK)]
 
-        def on_release(serial, _):
+        def on_release(_program, serial, _verdict):
             """The next board waits until the job has made room for it."""
             released.append(serial)
             deadline = time.monotonic() + 60
             while len(os.listdir(reports)) >= room_for and time.monotonic() < deadline:
                 pass
 
-        with (
-            running(job, reports, archive, longest_pause),
-            listen(PORT) as listener,
-            subprocess.Popen(command, stdout=DEVNULL, stderr=PIPE, text=True) as program,
-        ):
-            serve(listener, boards, on_release)
-            errors = program.communicate(timeout=60)[1]
-        return program.returncode, errors, len(released)
+        with running(job, reports, archive, longest_pause):
+            code, errors = run_shift(reports, boards, *limit, on_release=on_release)
+        return code, errors, len(released)
 
-    def shift(self, job, boards, longest_pause=0, room_for=1000):
+    def filed_beside(self, job, boards, longest_pause=0, room_for=1000):
         """Expects every board to be released. Returns the tests that are filed, here or there."""
         self.assertEqual(self.run_beside(job, boards, longest_pause, room_for), (0, "", len(boards)))
         tests = {}
@@ -184,22 +174,22 @@ class Moves(unittest.TestCase):
 
     def test_a_board_is_retested_while_its_folder_is_moved_away(self):
         boards = [board("KB-1", column) for column in range(1, 201)]
-        self.assertCountEqual(self.shift(move_boards, boards), map(whole_test, boards))
+        self.assertCountEqual(self.filed_beside(move_boards, boards), map(whole_test, boards))
 
     def test_each_test_is_filed_once_and_whole_however_boards_are_moved_away(self):
         jobs = [move_boards, snatch_one_board]
         for seed, (job, pause) in enumerate(itertools.product(jobs, [0, 0.003])):
             with self.subTest(job=job.__name__, pause=pause):
                 boards = drawn_boards(random.Random(seed))
-                self.assertCountEqual(self.shift(job, boards, pause), map(whole_test, boards))
+                self.assertCountEqual(self.filed_beside(job, boards, pause), map(whole_test, boards))
 
     def test_a_folder_that_seems_full_is_counted_again_while_it_is_emptied(self):
         boards = [board(f"KB-{column}", column) for column in range(1, 501)]
-        filed = self.shift(move_boards, boards, longest_pause=0.002, room_for=3)
+        filed = self.filed_beside(move_boards, boards, longest_pause=0.002, room_for=3)
         self.assertCountEqual(filed, map(whole_test, boards))
 
     def expect_each_filed(self, job, boards, longest_pause=0):
-        filed = self.shift(job, boards, longest_pause)
+        filed = self.filed_beside(job, boards, longest_pause)
         self.assertEqual([tested.serial for tested in boards if whole_test(tested) not in filed], [])
 
     def test_each_board_has_its_report_while_every_file_is_moved_away(self):
