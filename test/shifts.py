@@ -116,21 +116,17 @@ class Station:
         return code, errors
 
 
-class Shifts(unittest.TestCase):
+class InItsOwnFolder(unittest.TestCase):
+    """Each test runs in an empty folder of its own."""
+
     def setUp(self):
-        """Each test runs in an empty folder of its own."""
         self.addCleanup(os.chdir, os.getcwd())
         os.mkdir(self._testMethodName)
         os.chdir(self._testMethodName)
 
-    def expect_held(self, station, board, sabotage, reason):
-        """Files one good board and calls sabotage. The next board must stay, and leave nothing."""
-        station.released.clear()
-        code, errors = station.shift([Board("GOOD", "1"), board], at_release=sabotage)
-        self.assertEqual((code, station.released), (1, [("PASS", "PASS GOOD\n")]))
-        self.assertIn(f"{board.serial} stays in the fixture", errors)
-        self.assertIn(reason, errors)
-        self.assertEqual([path.name for path in station.reports.iterdir() if path.is_dir()], ["GOOD"])
+
+class Filing(InItsOwnFolder):
+    """What's filed, and under which names."""
 
     def test_each_report_is_on_disk_when_its_board_is_released(self):
         station = Station()
@@ -144,6 +140,21 @@ class Shifts(unittest.TestCase):
                        "  column short: columns 4, 5 are joined\n"
                        "  open trace: row 1 doesn't reach R1C12 R1C13 R1C14\n"),
         ])
+
+    def test_huge_ruined_boards_are_cut_to_the_limit(self):
+        station = Station()
+        lines = range(1, 33)
+        diagonal = {(line, line) for line in lines}
+        boards = [shorted("SHORTED", 32), Board("STUCK", square(32), stuck=diagonal)]
+        self.assertEqual(station.shift(boards, "--max-file-bytes", "1000"), (0, ""))
+        numbers = ", ".join(map(str, lines))
+        self.assertEqual(station.released[0][1], "FAIL SHORTED: 2 faults\n"
+                         f"  row short: rows {numbers} are joined\n"
+                         f"  column short: columns {numbers} are joined\n")
+        self.assertTrue(station.released[1][1].startswith("FAIL STUCK: 32 faults\n"))
+        for name in ["SHORTED/1/scans.txt", "STUCK/1/scans.txt", "STUCK/1/report.txt"]:
+            self.assertLessEqual((station.reports / name).stat().st_size, 1000)
+            self.assertTrue((station.reports / name).read_text().endswith(CUT_NOTICE))
 
     def test_a_retest_keeps_the_first_and_clears_what_a_crash_left(self):
         station = Station()
@@ -168,15 +179,107 @@ class Shifts(unittest.TestCase):
                 "idle: nothing\npress R1C1: R1C1\npress R1C2: R1C2\nidle: nothing\n",
         })
 
-    def test_a_file_of_the_owners_that_is_in_the_way_is_named_and_kept(self):
+    def test_a_retest_overwrites_nothing_after_an_earlier_one_is_moved_away(self):
         station = Station()
-        mine = station.reports / ".incoming/old/mine.txt"
-        mine.parent.mkdir(parents=True)
-        mine.write_text("mine")
-        message = ("matrix-short-finder: can't use the reports folder: "
-                   f"{mine} is in the way, as a shift keeps .incoming for itself\n")
-        self.assertEqual(station.start_alone(), (1, message))
-        self.assertEqual(mine.read_text(), "mine")
+        first, second = Board("KB-1", "1", cut_off={(1, 1)}), Board("KB-1", "1", stuck={(1, 1)})
+        self.assertEqual(station.shift([first, second]), (0, ""))
+        (station.reports / "KB-1/1").rename("archived-test")
+        self.assertEqual(station.shift([Board("KB-1", "1")]), (0, ""))
+        self.assertEqual(sorted(os.listdir(station.reports / "KB-1")), ["2", "3"])
+        self.assertIn("stuck switch", (station.reports / "KB-1/2/report.txt").read_text())
+
+    def test_a_folder_with_an_older_encoding_is_left_alone_and_not_counted(self):
+        station = Station()
+        (station.reports / "KB%231001/7").mkdir(parents=True)
+        (station.reports / "KB%231001/7/report.txt").write_text("PASS KB#1001\n")
+        self.assertEqual(station.shift([Board("KB#1001", "1")]), (0, ""))
+        filed = sorted(str(path.relative_to(station.reports)) for path in station.reports.glob("*/*/*"))
+        self.assertEqual(
+            filed, ["KB#1001/1/report.txt", "KB#1001/1/scans.txt", "KB%231001/7/report.txt"]
+        )
+
+    def test_output_that_is_lost_loses_no_report(self):
+        station = Station()
+        with open("/dev/full", "w") as full:
+            code, _ = station.shift(SAMPLES, stdout=full)
+        self.assertEqual((code, len(station.released)), (101, 3))
+
+    def test_a_second_shift_is_refused_the_folder_and_touches_nothing(self):
+        station = Station()
+
+        def start_second():
+            (station.reports / ".incoming").mkdir()  # The first could be halfway through a test.
+            code, errors = station.start_alone()
+            self.assertTrue((station.reports / ".incoming").exists())
+            self.assertEqual(code, 1)
+            self.assertIn("another shift is filing there", errors)
+
+        self.assertEqual(station.shift(SAMPLES[:1], at_release=start_second), (0, ""))
+
+
+class FailedFiling(InItsOwnFolder):
+    """A board whose report can't be filed stays in the fixture."""
+
+    def expect_held(self, station, board, sabotage, reason):
+        """Files one good board and calls sabotage. The next board must stay, and leave nothing."""
+        station.released.clear()
+        code, errors = station.shift([Board("GOOD", "1"), board], at_release=sabotage)
+        self.assertEqual((code, station.released), (1, [("PASS", "PASS GOOD\n")]))
+        self.assertIn(f"{board.serial} stays in the fixture", errors)
+        self.assertIn(reason, errors)
+        self.assertEqual([path.name for path in station.reports.iterdir() if path.is_dir()], ["GOOD"])
+
+    def test_a_write_that_fails_partway_keeps_the_board_in_the_fixture(self):
+        station = Station()
+
+        # The filer runs in a process below the command's, and couldn't start under this limit.
+        def limit_writes():
+            for pid in descendants(station.pid):
+                resource.prlimit(pid, resource.RLIMIT_FSIZE, (50, 50))
+
+        # Only the first board's scans are over 50 bytes, and only the second one's report.
+        self.expect_held(station, Board("KB-1", "111"), limit_writes, "scans.txt: file too large")
+        open_board = Board("KB-2", "1", cut_off={(1, 1)})
+        self.expect_held(station, open_board, limit_writes, "report.txt: file too large")
+
+    def test_a_board_whose_folder_cannot_be_made_stays_in_the_fixture(self):
+        station = Station()
+        file, link = station.reports / "KB-1", station.reports / "KB-2"
+        self.expect_held(station, Board("KB-1", "1"), lambda: file.write_text("mine"),
+                         "not a directory")
+        self.expect_held(station, Board("KB-2", "1"), lambda: link.symlink_to("gone"), "file exists")
+        self.expect_held(station, Board("K" * 256, "1"), lambda: None, "file name too long")
+        self.assertEqual(file.read_text(), "mine")
+
+    # The filer's sandbox holds it to a folder's mode, even for root.
+    def test_a_rename_that_fails_keeps_the_board_in_the_fixture(self):
+        station = Station()
+        (station.reports / "KB-1").mkdir(mode=0o555, parents=True)
+        code, errors = station.shift([Board("KB-1", "1")])
+        self.assertEqual((code, station.released), (1, []))
+        self.assertRegex(errors, "KB-1 stays in the fixture.*: rename .*: permission denied")
+        self.assertEqual(list(station.reports.rglob("*")), [station.reports / "KB-1"])
+
+    def test_a_folder_that_cannot_be_synced_keeps_the_board_in_the_fixture(self):
+        station = Station()
+        boards = [Board("KB-1", "1"), Board("KB-2", "1")]
+        code, errors = station.shift(boards, at_release=lambda: station.reports.chmod(0o300))
+        station.reports.chmod(0o700)
+        self.assertEqual((code, station.released), (1, [("PASS", "PASS KB-1\n")]))
+        self.assertRegex(errors, f"KB-2 stays in the fixture.*{station.reports}: permission denied")
+
+    def test_a_filer_that_is_killed_keeps_the_board_in_the_fixture(self):
+        station = Station()
+
+        def kill_filer():
+            os.kill(list(descendants(station.pid))[-1], signal.SIGKILL)
+
+        code, _ = station.shift(SAMPLES, at_release=kill_filer)
+        self.assertEqual((code, station.released), (101, [("PASS", "PASS KB-1001\n")]))
+
+
+class Clearing(InItsOwnFolder):
+    """A shift clears away a half-written test, and nothing else."""
 
     def drawn_trees(self):
         """Gives each case a reports folder with one filed test, and a name to plant a tree at."""
@@ -186,6 +289,16 @@ class Shifts(unittest.TestCase):
             (station.reports / "OLD/1").mkdir(parents=True)
             (station.reports / "OLD/1/report.txt").write_text("PASS OLD\n")
             yield station, random.Random(seed), name
+
+    def test_a_file_of_the_owners_that_is_in_the_way_is_named_and_kept(self):
+        station = Station()
+        mine = station.reports / ".incoming/old/mine.txt"
+        mine.parent.mkdir(parents=True)
+        mine.write_text("mine")
+        message = ("matrix-short-finder: can't use the reports folder: "
+                   f"{mine} is in the way, as a shift keeps .incoming for itself\n")
+        self.assertEqual(station.start_alone(), (1, message))
+        self.assertEqual(mine.read_text(), "mine")
 
     def test_a_shift_starts_by_removing_a_half_written_test_or_nothing(self):
         for station, draw, name in self.drawn_trees():
@@ -218,39 +331,9 @@ class Shifts(unittest.TestCase):
             with self.subTest(before=before):
                 self.assertLessEqual(before.items(), contents(station.reports).items())
 
-    def test_a_retest_overwrites_nothing_after_an_earlier_one_is_moved_away(self):
-        station = Station()
-        first, second = Board("KB-1", "1", cut_off={(1, 1)}), Board("KB-1", "1", stuck={(1, 1)})
-        self.assertEqual(station.shift([first, second]), (0, ""))
-        (station.reports / "KB-1/1").rename("archived-test")
-        self.assertEqual(station.shift([Board("KB-1", "1")]), (0, ""))
-        self.assertEqual(sorted(os.listdir(station.reports / "KB-1")), ["2", "3"])
-        self.assertIn("stuck switch", (station.reports / "KB-1/2/report.txt").read_text())
 
-    def test_a_folder_with_an_older_encoding_is_left_alone_and_not_counted(self):
-        station = Station()
-        (station.reports / "KB%231001/7").mkdir(parents=True)
-        (station.reports / "KB%231001/7/report.txt").write_text("PASS KB#1001\n")
-        self.assertEqual(station.shift([Board("KB#1001", "1")]), (0, ""))
-        filed = sorted(str(path.relative_to(station.reports)) for path in station.reports.glob("*/*/*"))
-        self.assertEqual(
-            filed, ["KB#1001/1/report.txt", "KB#1001/1/scans.txt", "KB%231001/7/report.txt"]
-        )
-
-    def test_huge_ruined_boards_are_cut_to_the_limit(self):
-        station = Station()
-        lines = range(1, 33)
-        diagonal = {(line, line) for line in lines}
-        boards = [shorted("SHORTED", 32), Board("STUCK", square(32), stuck=diagonal)]
-        self.assertEqual(station.shift(boards, "--max-file-bytes", "1000"), (0, ""))
-        numbers = ", ".join(map(str, lines))
-        self.assertEqual(station.released[0][1], "FAIL SHORTED: 2 faults\n"
-                         f"  row short: rows {numbers} are joined\n"
-                         f"  column short: columns {numbers} are joined\n")
-        self.assertTrue(station.released[1][1].startswith("FAIL STUCK: 32 faults\n"))
-        for name in ["SHORTED/1/scans.txt", "STUCK/1/scans.txt", "STUCK/1/report.txt"]:
-            self.assertLessEqual((station.reports / name).stat().st_size, 1000)
-            self.assertTrue((station.reports / name).read_text().endswith(CUT_NOTICE))
+class Space(InItsOwnFolder):
+    """The reports folder keeps to its limit."""
 
     def test_a_full_folder_keeps_the_board_in_the_fixture(self):
         station = Station()
@@ -284,6 +367,55 @@ class Shifts(unittest.TestCase):
         station = Station()
         (station.reports / os.fsdecode(b"Pr\xfcfung")).mkdir(parents=True)
         self.assertEqual(station.shift([Board("KB-1", "1")]), (0, ""))
+
+    def test_all_that_others_put_there_is_counted_whatever_its_name(self):
+        station = Station()
+        draw, folders = random.Random(1), [station.reports]
+        for byte in set(range(1, 256)) - set(b"/"):
+            name = os.fsdecode(bytes([byte]))
+            folder = draw.choice(folders) / f"{name}folder"
+            folder.mkdir(parents=True)
+            folders.append(folder)
+            (draw.choice(folders) / f"{name}file").write_bytes(bytes(draw.randrange(3 * BLOCK)))
+        limit = space_taken(station.reports) + 4 * BLOCK
+        boards = [Board("KB-1", "1"), Board("KB-2", "1")]
+        code, errors = station.shift(boards, "--max-folder-bytes", str(limit))
+        self.assertEqual((code, len(station.released)), (1, 1))
+        self.assertIn(f"{limit} of its {limit} bytes are used", errors)
+
+    def test_moving_reports_away_makes_room_during_a_shift(self):
+        station = Station()
+
+        def archive():
+            for board in list(station.reports.iterdir()):
+                board.rename(f"archived-{board.name}")
+
+        result = station.shift(SAMPLES, "--max-folder-bytes", "20000", at_release=archive)
+        self.assertEqual(result, (0, ""))
+
+
+class Paths(InItsOwnFolder):
+    """The reports folder may have any path."""
+
+    def test_a_reports_path_may_go_up_from_a_link(self):
+        station = Station("reports", path="link/../../reports")
+        Path("reports/KB-0").mkdir(parents=True)
+        Path("link").symlink_to("reports/KB-0")
+        code, _ = station.shift([Board("KB-1", "1")])
+        self.assertEqual((code, station.released), (0, [("PASS", "PASS KB-1\n")]))
+
+    def test_a_link_that_is_changed_during_a_shift_moves_no_reports(self):
+        def point_elsewhere():
+            link.unlink()
+            link.symlink_to("tomorrow")
+
+        link = Path("today")
+        station = Station("reports", path=link)
+        station.reports.mkdir()
+        Path("tomorrow").mkdir()
+        link.symlink_to(station.reports)
+        self.assertEqual(station.shift(SAMPLES, at_release=point_elsewhere), (0, ""))
+        self.assertEqual((len(station.released), os.listdir("tomorrow")), (3, []))
 
     def test_the_reports_path_may_be_in_latin_1_or_have_a_newline(self):
         for path in [b"Pr\xfcfung/reports", b"line\n2/reports"]:
@@ -330,144 +462,21 @@ class Shifts(unittest.TestCase):
                 self.assertEqual((code, station.released.pop()), (1, ("REWORK", report)))
                 self.assertIn("the reports folder is full", errors)
 
-    def test_all_that_others_put_there_is_counted_whatever_its_name(self):
+
+class Maps(InItsOwnFolder):
+    """Shifts that are given --map."""
+
+    def test_a_bad_map_is_refused_before_the_fixture_or_the_filed_reports_are_touched(self):
         station = Station()
-        draw, folders = random.Random(1), [station.reports]
-        for byte in set(range(1, 256)) - set(b"/"):
-            name = os.fsdecode(bytes([byte]))
-            folder = draw.choice(folders) / f"{name}folder"
-            folder.mkdir(parents=True)
-            folders.append(folder)
-            (draw.choice(folders) / f"{name}file").write_bytes(bytes(draw.randrange(3 * BLOCK)))
-        limit = space_taken(station.reports) + 4 * BLOCK
-        boards = [Board("KB-1", "1"), Board("KB-2", "1")]
-        code, errors = station.shift(boards, "--max-folder-bytes", str(limit))
-        self.assertEqual((code, len(station.released)), (1, 1))
-        self.assertIn(f"{limit} of its {limit} bytes are used", errors)
-
-    def test_moving_reports_away_makes_room_during_a_shift(self):
-        station = Station()
-
-        def archive():
-            for board in list(station.reports.iterdir()):
-                board.rename(f"archived-{board.name}")
-
-        result = station.shift(SAMPLES, "--max-folder-bytes", "20000", at_release=archive)
-        self.assertEqual(result, (0, ""))
-
-    def test_a_reports_path_may_go_up_from_a_link(self):
-        station = Station("reports", path="link/../../reports")
-        Path("reports/KB-0").mkdir(parents=True)
-        Path("link").symlink_to("reports/KB-0")
-        code, _ = station.shift([Board("KB-1", "1")])
-        self.assertEqual((code, station.released), (0, [("PASS", "PASS KB-1\n")]))
-
-    def test_a_link_that_is_changed_during_a_shift_moves_no_reports(self):
-        def point_elsewhere():
-            link.unlink()
-            link.symlink_to("tomorrow")
-
-        link = Path("today")
-        station = Station("reports", path=link)
-        station.reports.mkdir()
-        Path("tomorrow").mkdir()
-        link.symlink_to(station.reports)
-        self.assertEqual(station.shift(SAMPLES, at_release=point_elsewhere), (0, ""))
-        self.assertEqual((len(station.released), os.listdir("tomorrow")), (3, []))
-
-    def test_a_write_that_fails_partway_keeps_the_board_in_the_fixture(self):
-        station = Station()
-
-        # The filer runs in a process below the command's, and couldn't start under this limit.
-        def limit_writes():
-            for pid in descendants(station.pid):
-                resource.prlimit(pid, resource.RLIMIT_FSIZE, (50, 50))
-
-        # Only the first board's scans are over 50 bytes, and only the second one's report.
-        self.expect_held(station, Board("KB-1", "111"), limit_writes, "scans.txt: file too large")
-        open_board = Board("KB-2", "1", cut_off={(1, 1)})
-        self.expect_held(station, open_board, limit_writes, "report.txt: file too large")
-
-    def test_a_filer_that_is_killed_keeps_the_board_in_the_fixture(self):
-        station = Station()
-
-        def kill_filer():
-            os.kill(list(descendants(station.pid))[-1], signal.SIGKILL)
-
-        code, _ = station.shift(SAMPLES, at_release=kill_filer)
-        self.assertEqual((code, station.released), (101, [("PASS", "PASS KB-1001\n")]))
-
-    def test_a_board_whose_folder_cannot_be_made_stays_in_the_fixture(self):
-        station = Station()
-        file, link = station.reports / "KB-1", station.reports / "KB-2"
-        self.expect_held(station, Board("KB-1", "1"), lambda: file.write_text("mine"),
-                         "not a directory")
-        self.expect_held(station, Board("KB-2", "1"), lambda: link.symlink_to("gone"), "file exists")
-        self.expect_held(station, Board("K" * 256, "1"), lambda: None, "file name too long")
-        self.assertEqual(file.read_text(), "mine")
-
-    # The filer's sandbox holds it to a folder's mode, even for root.
-    def test_a_rename_that_fails_keeps_the_board_in_the_fixture(self):
-        station = Station()
-        (station.reports / "KB-1").mkdir(mode=0o555, parents=True)
-        code, errors = station.shift([Board("KB-1", "1")])
-        self.assertEqual((code, station.released), (1, []))
-        self.assertRegex(errors, "KB-1 stays in the fixture.*: rename .*: permission denied")
-        self.assertEqual(list(station.reports.rglob("*")), [station.reports / "KB-1"])
-
-    def test_a_folder_that_cannot_be_synced_keeps_the_board_in_the_fixture(self):
-        station = Station()
-        boards = [Board("KB-1", "1"), Board("KB-2", "1")]
-        code, errors = station.shift(boards, at_release=lambda: station.reports.chmod(0o300))
-        station.reports.chmod(0o700)
-        self.assertEqual((code, station.released), (1, [("PASS", "PASS KB-1\n")]))
-        self.assertRegex(errors, f"KB-2 stays in the fixture.*{station.reports}: permission denied")
-
-    def test_output_that_is_lost_loses_no_report(self):
-        station = Station()
-        with open("/dev/full", "w") as full:
-            code, _ = station.shift(SAMPLES, stdout=full)
-        self.assertEqual((code, len(station.released)), (101, 3))
-
-    def test_a_second_shift_is_refused_the_folder_and_touches_nothing(self):
-        station = Station()
-
-        def start_second():
-            (station.reports / ".incoming").mkdir()  # The first could be halfway through a test.
-            code, errors = station.start_alone()
-            self.assertTrue((station.reports / ".incoming").exists())
-            self.assertEqual(code, 1)
-            self.assertIn("another shift is filing there", errors)
-
-        self.assertEqual(station.shift(SAMPLES[:1], at_release=start_second), (0, ""))
-
-    def test_filed_scans_explain_as_their_shift_reported_and_no_file_is_written(self):
-        station = Station()
-        board_map = write_map("three.map", 3)
-        board = Board("KB-1", "1110/1110/1110", stuck={(3, 4), (1, 1)}, cut_off={(2, 1), (2, 2)})
-        self.assertEqual(station.shift([board], "--map", board_map), (0, ""))
-        faults = ("  open trace: row 2 is broken between K2.3 and K2.2, and doesn't reach K2.2 K2.1\n"
-                  "  stuck switch: K1.1 is closed with nothing pressed\n"
-                  "  unexplained: row 3 reached column 4 when it shouldn't\n")
-        self.assertEqual(station.released, [("REWORK", "FAIL KB-1: 3 faults\n" + faults)])
-        before = {path: path.lstat().st_mtime_ns for path in Path().rglob("*")}
-        self.assertEqual(explain(board_map, station.reports / "KB-1/1/scans.txt"), (0, faults, ""))
-        self.assertEqual({path: path.lstat().st_mtime_ns for path in Path().rglob("*")}, before)
-
-    def test_a_cut_report_is_explained_in_full_but_cut_scans_are_not(self):
-        station = Station()
-        Path("long.map").write_text(f"row 1: {'Ü' * 600}\ncolumn 1: {'Ü' * 600}\n", "utf-8")
-        limit = ["--max-file-bytes", "512"]
-        board = Board("KB-1", "1", stuck={(1, 1)})
-        self.assertEqual(station.shift([board], "--map", "long.map", *limit), (0, ""))
-        self.assertEqual(station.released, [("REWORK", "FAIL KB-1: 1 fault\n" + CUT_NOTICE)])
-        self.assertEqual(explain("long.map", station.reports / "KB-1/1/scans.txt", *limit),
-                         (0, f"  stuck switch: {'Ü' * 600} is closed with nothing pressed\n", ""))
-
-        self.assertEqual(station.shift([shorted("KB-2", 4)], *limit), (0, ""))
-        code, output, errors = explain(write_map("four.map", 4), station.reports / "KB-2/1/scans.txt")
-        self.assertEqual((code, output), (1, ""))
-        self.assertIn("it was cut", errors)
+        Path("bad.map").write_text("row 1: ESC\n")
+        (station.reports / ".incoming").mkdir(parents=True)  # A shift would clear this.
+        with listen(PORT) as listener:
+            code, errors = station.start_alone("--map", "bad.map")
+            listener.setblocking(False)
+            self.assertRaises(BlockingIOError, listener.accept)
+        self.assertEqual(code, 2)
+        self.assertIn("ESC", errors)
+        self.assertEqual(os.listdir(station.reports), [".incoming"])
 
     def test_the_wrong_board_stays_in_the_fixture_and_nothing_is_filed_for_it(self):
         station = Station()
@@ -507,17 +516,37 @@ class Shifts(unittest.TestCase):
         self.assertEqual((code, station.released, os.listdir(station.reports)), (1, [], []))
         self.assertIn("BOARD KB-1 0", errors)
 
-    def test_a_bad_map_is_refused_before_the_fixture_or_the_filed_reports_are_touched(self):
+
+class Explaining(InItsOwnFolder):
+    """--explain, on real files."""
+
+    def test_filed_scans_explain_as_their_shift_reported_and_no_file_is_written(self):
         station = Station()
-        Path("bad.map").write_text("row 1: ESC\n")
-        (station.reports / ".incoming").mkdir(parents=True)  # A shift would clear this.
-        with listen(PORT) as listener:
-            code, errors = station.start_alone("--map", "bad.map")
-            listener.setblocking(False)
-            self.assertRaises(BlockingIOError, listener.accept)
-        self.assertEqual(code, 2)
-        self.assertIn("ESC", errors)
-        self.assertEqual(os.listdir(station.reports), [".incoming"])
+        board_map = write_map("three.map", 3)
+        board = Board("KB-1", "1110/1110/1110", stuck={(3, 4), (1, 1)}, cut_off={(2, 1), (2, 2)})
+        self.assertEqual(station.shift([board], "--map", board_map), (0, ""))
+        faults = ("  open trace: row 2 is broken between K2.3 and K2.2, and doesn't reach K2.2 K2.1\n"
+                  "  stuck switch: K1.1 is closed with nothing pressed\n"
+                  "  unexplained: row 3 reached column 4 when it shouldn't\n")
+        self.assertEqual(station.released, [("REWORK", "FAIL KB-1: 3 faults\n" + faults)])
+        before = {path: path.lstat().st_mtime_ns for path in Path().rglob("*")}
+        self.assertEqual(explain(board_map, station.reports / "KB-1/1/scans.txt"), (0, faults, ""))
+        self.assertEqual({path: path.lstat().st_mtime_ns for path in Path().rglob("*")}, before)
+
+    def test_a_cut_report_is_explained_in_full_but_cut_scans_are_not(self):
+        station = Station()
+        Path("long.map").write_text(f"row 1: {'Ü' * 600}\ncolumn 1: {'Ü' * 600}\n", "utf-8")
+        limit = ["--max-file-bytes", "512"]
+        board = Board("KB-1", "1", stuck={(1, 1)})
+        self.assertEqual(station.shift([board], "--map", "long.map", *limit), (0, ""))
+        self.assertEqual(station.released, [("REWORK", "FAIL KB-1: 1 fault\n" + CUT_NOTICE)])
+        self.assertEqual(explain("long.map", station.reports / "KB-1/1/scans.txt", *limit),
+                         (0, f"  stuck switch: {'Ü' * 600} is closed with nothing pressed\n", ""))
+
+        self.assertEqual(station.shift([shorted("KB-2", 4)], *limit), (0, ""))
+        code, output, errors = explain(write_map("four.map", 4), station.reports / "KB-2/1/scans.txt")
+        self.assertEqual((code, output), (1, ""))
+        self.assertIn("it was cut", errors)
 
     def test_a_huge_dead_board_is_explained(self):
         lines = range(1, 301)
