@@ -4,7 +4,8 @@ import ./circuit { Circuit, Defect, key }
 import ./filer { Filer, Filing }
 import ./fixture { Fixture }
 import ./report { scans_text }
-import ./sample_map { DrawnVariant, pad, pad_layout, pad_with_optional }
+import ./sample_map { DrawnVariant, pad, pad_with_optional }
+import ./sample_scans { good_scans }
 import ./simulated_fixture { SimulatedFixture }
 import ./station { run_shift }
 
@@ -65,8 +66,6 @@ test "scans that press no key are refused, even if every key is optional" {
   expect explain(map, "idle: nothing\nidle: nothing\n") fails BadScans { reason }
     and reason == "it presses no key"
 }
-
-fn good_scans() -> Text { scans_text(Circuit(pad_layout, []).scans()) }
 
 test "scans that press other keys than the map's are refused, at the first that differs" {
   (lost, added, at) = each(

@@ -4,6 +4,7 @@ import server/scenarios {
   close,
 }
 import ./sample_map { pad_text }
+import ./sample_scans { good_scans, pad_key, pad_scans }
 
 fn with_shift(scene: fn(HostProcess), options: Str = "") {
   scenarios.run(main, autostart: false, () => {
@@ -152,20 +153,6 @@ test "a map that can't be used is refused before the fixture is tried" with scen
   })
 }
 
-// The pad's filed scans, if the Nth press read as `presses[N]`. A dash is a key that it lacks.
-fn pad_scans(idle: Str, presses: Str) -> Text {
-  var text = "idle: {idle}\n"
-  for at, read in presses.split_text(", ").list() {
-    if read != "-" { text.add("press R{at / 4 + 1}C{at % 4 + 1}: {read}\n") }
-  }
-
-  text + "idle: {idle}\n"
-}
-
-fn good_scans() -> Text {
-  pad_scans("nothing", "R1C1, R1C2, R1C3, R1C4, R2C1, R2C2, R2C3, R2C4, R3C1, R3C2, R3C3, R3C4")
-}
-
 const explaining = "--map pad.map --explain P-1/1/scans.txt"
 
 fn with_files(scans: Str, map: Str, scene: fn()) {
@@ -194,26 +181,21 @@ test "a good board's scans are explained as no faults" with scenarios {
 }
 
 test "a break and a stuck switch are explained" with scenarios {
-  presses = "R1C1 R1C4, R1C2 R1C4, R1C3 R1C4, R1C4, R1C4, R1C4, R1C4 R2C3, R1C4 R2C4, "
-    + "R1C4 R3C1, R1C4 R3C2, R1C4 R3C3, R1C4 R3C4"
-  expect_explained(pad_scans("R1C4", presses), [
+  expect_explained(pad_scans([:pads_touch(pad_key("E"))], silent: "A TAB"), [
     "  open trace: row 2 is broken between S and A, and doesn't reach A TAB",
     "  stuck switch: E is closed with nothing pressed",
   ])
 }
 
 test "two lifted pads near the contact are explained as just that" with scenarios {
-  presses = "nothing, nothing, R1C3, R1C4, R2C1, R2C2, R2C3, R2C4, R3C1, R3C2, R3C3, R3C4"
-  expect_explained(pad_scans("nothing", presses), [
+  expect_explained(pad_scans(silent: "ESC Q"), [
     "  open trace: ESC doesn't read when pressed",
     "  open trace: Q doesn't read when pressed",
   ])
 }
 
 test "the longest run is explained first, and its keys count for no other" with scenarios {
-  presses =
-    "R1C1, R1C2, nothing, R1C4, R2C1, R2C2, nothing, R2C4, " + "nothing, nothing, nothing, nothing"
-  expect_explained(pad_scans("nothing", presses), [
+  expect_explained(pad_scans(silent: "W S SHIFT Z X C"), [
     "  open trace: column 3 is broken between its contact and X, and doesn't reach X S W",
     "  open trace: row 3 is broken between its contact and Z, and doesn't reach Z SHIFT",
     "  open trace: C doesn't read when pressed",
@@ -221,9 +203,7 @@ test "the longest run is explained first, and its keys count for no other" with 
 }
 
 test "a short is explained before two runs that tie" with scenarios {
-  presses = "R1C1 R1C2, R1C1 R1C2, nothing, nothing, R2C1 R2C2, R2C1 R2C2, nothing, R2C4, "
-    + "R3C1 R3C2, R3C1 R3C2, R3C3, R3C4"
-  expect_explained(pad_scans("nothing", presses), [
+  expect_explained(pad_scans([:columns_touch(0, 1)], silent: "W E S"), [
     "  column short: columns 1, 2 are joined",
     "  open trace: row 1 is broken between Q and W, and doesn't reach W E",
     "  open trace: S doesn't read when pressed",
@@ -231,16 +211,16 @@ test "a short is explained before two runs that tie" with scenarios {
 }
 
 test "scans that were cut aren't explained" with scenarios {
-  row = "R1C1 R1C2 R1C3 R2C1 R2C2 R2C3 R3C1 R3C2 R3C3, ".repeat(3) + "R1C4 R2C4 R3C4"
-  kept = pad_scans("nothing", "{row}, {row}")
-  cut = "{kept.trim_suffix("idle: nothing\n")}[CUT: the rest didn't fit within the size limit]\n"
+  shorted =
+    pad_scans([:rows_touch(0, 1), :rows_touch(1, 2), :columns_touch(0, 1), :columns_touch(1, 2)])
+  cut = "{shorted.lines()[..9].join("\n")}\n[CUT: the rest didn't fit within the size limit]\n"
   with_files(cut, pad_text, () => {
     expect_refused(explaining, 1, "can't explain the scans file: it was cut at the size limit")
   })
 }
 
 test "scans that lack one of the map's keys aren't explained" with scenarios {
-  with_files(good_scans().replace("press R3C1: R3C1\n", ""), pad_text, () => {
+  with_files(pad_scans(lacking: "SHIFT"), pad_text, () => {
     reason = "the keys that it presses differ from the map's at R3C1"
     expect_refused(explaining, 1, "can't explain the scans file: {reason}")
   })
@@ -255,32 +235,27 @@ test "nothing is explained with a map that lacks a label's column" with scenario
 const variants_text = "{pad_text}\noptional: TAB C\n"
 
 test "the scans of any variant are explained" with scenarios {
-  (rows_2_and_3, line) = each(
-    ("-, R2C2, R2C3, R2C4, R3C1, R3C2, R3C3, -", "no faults"),
-    (
-      "nothing, R2C2, R2C3, R2C4, R3C1, R3C2, R3C3, -",
-      "  open trace: TAB doesn't read when pressed",
-    ),
-    (
-      "-, nothing, nothing, R2C4, R3C1, R3C2, R3C3, R3C4",
-      "  open trace: row 2 is broken between D and S, and doesn't reach S A",
-    ),
+  (lacking, silent, line) = each(
+    ("TAB C", "", "no faults"),
+    ("C", "TAB", "  open trace: TAB doesn't read when pressed"),
+    ("TAB", "S A", "  open trace: row 2 is broken between D and S, and doesn't reach S A"),
   )
 
-  scans = pad_scans("nothing", "R1C1, R1C2, R1C3, R1C4, {rows_2_and_3}")
-  expect_explained(scans, [line], variants_text)
+  expect_explained(pad_scans(silent: silent, lacking: lacking), [line], variants_text)
 }
 
 test "a variant's short is explained, wherever the map lists its optional keys" with scenarios {
-  presses = "R1C1 R1C2, R1C1 R1C2, R1C3, R1C4, R2C1 R2C2, R2C1 R2C2, R2C3, R2C4, "
-    + "R3C1 R3C2, R3C1 R3C2, R3C3, -"
+  scans = pad_scans([:columns_touch(0, 1)], lacking: "C")
   map = "optional: C\noptional:\n{pad_text}optional: TAB\n"
-  expect_explained(pad_scans("nothing", presses), ["  column short: columns 1, 2 are joined"], map)
+  expect_explained(scans, ["  column short: columns 1, 2 are joined"], map)
 }
 
 test "scans that lack a required key, or press an extra one, aren't a variant's" with scenarios {
-  (rest, at) = each(("-, R3C2, R3C3, R3C4", "R3C1"), ("R3C1, R3C2, R3C3, -, -, R4C2", "R4C2"))
-  scans = pad_scans("nothing", "R1C1, R1C2, R1C3, R1C4, -, R2C2, R2C3, R2C4, {rest}")
+  (scans, at) = each(
+    (pad_scans(lacking: "TAB SHIFT"), "R3C1"),
+    (pad_scans(lacking: "TAB").replace("press R3C4: R3C4", "press R4C2: R4C2"), "R4C2"),
+  )
+
   with_files(scans, variants_text, () => {
     reason = "the keys that it presses differ from the map's at {at}"
     expect_refused(explaining, 1, "can't explain the scans file: {reason}")
