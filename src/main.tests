@@ -210,6 +210,34 @@ test "a short is explained before two runs that tie" with scenarios {
   ])
 }
 
+test "a stuck switch on shorted rows is explained with a suspect on each" with scenarios {
+  expect_explained(pad_scans([:rows_touch(0, 2), :pads_touch(pad_key("ESC"))]), [
+    "  row short: rows 1, 3 are joined",
+    "  stuck switch: at least one of ESC SHIFT, which a short makes read alike",
+  ])
+}
+
+test "a row short is explained first, and separate column shorts stay apart" with scenarios {
+  expect_explained(pad_scans([:columns_touch(1, 3), :columns_touch(0, 2), :rows_touch(1, 2)]), [
+    "  row short: rows 2, 3 are joined",
+    "  column short: columns 1, 3 are joined",
+    "  column short: columns 2, 4 are joined",
+  ])
+}
+
+test "a switch that only the last idle scan shows is explained as stuck" with scenarios {
+  expect_explained(pad_scans([:pads_stick(pad_key("C"))]), [
+    "  stuck switch: C is closed with nothing pressed",
+  ])
+}
+
+test "scans that press a key twice aren't explained" with scenarios {
+  press = "press R1C2: R1C2\n"
+  with_files(good_scans().replace(press, "{press}press R1C2: nothing\n"), pad_text, () => {
+    expect_refused(explaining, 1, "can't explain the scans file: line 4 isn't as a shift files it")
+  })
+}
+
 test "scans that were cut aren't explained" with scenarios {
   shorted =
     pad_scans([:rows_touch(0, 1), :rows_touch(1, 2), :columns_touch(0, 1), :columns_touch(1, 2)])
@@ -248,6 +276,12 @@ test "a variant's short is explained, wherever the map lists its optional keys" 
   scans = pad_scans([:columns_touch(0, 1)], lacking: "C")
   map = "optional: C\noptional:\n{pad_text}optional: TAB\n"
   expect_explained(scans, ["  column short: columns 1, 2 are joined"], map)
+}
+
+test "a reading where a variant has no key is unexplained, with a map from Windows" with scenarios {
+  scans = pad_scans([:pads_touch(pad_key("TAB"))], lacking: "TAB")
+  map = "\u{feff}{pad_text}optional:\tTAB\n".replace("\n", "\r\n")
+  expect_explained(scans, ["  unexplained: row 2 reached column 1 when it shouldn't"], map)
 }
 
 test "scans that lack a required key, or press an extra one, aren't a variant's" with scenarios {

@@ -13,17 +13,17 @@ BLOCK = 4096
 @contextlib.contextmanager
 def started(*arguments, stdout=PIPE):
     command = [os.environ["PROGRAM"], *arguments]
-    with subprocess.Popen(command, stdout=stdout, stderr=PIPE, text=True) as program:
+    with subprocess.Popen(command, stdin=PIPE, stdout=stdout, stderr=PIPE, text=True) as program:
         try:
             yield program
         finally:
             program.kill()  # A test that fails or times out mustn't leave it running.
 
 
-def run(*arguments):
+def run(*arguments, input=""):
     """Returns the exit code, the output and the errors."""
     with started(*arguments) as program:
-        output, errors = program.communicate(timeout=60)
+        output, errors = program.communicate(input, timeout=60)
     return program.returncode, output, errors
 
 

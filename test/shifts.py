@@ -10,7 +10,7 @@ from pathlib import Path
 from subprocess import DEVNULL
 
 from fixture import SAMPLES, Board, listen
-from harness import BLOCK, PORT, run, run_shift, shift_arguments
+from harness import BLOCK, PORT, run, run_shift, shift_arguments, started
 
 CUT_NOTICE = "[CUT: the rest didn't fit within the size limit]\n"
 
@@ -300,6 +300,17 @@ class Clearing(InItsOwnFolder):
         self.assertEqual(station.start_alone(), (1, message))
         self.assertEqual(mine.read_text(), "mine")
 
+    def test_scans_that_are_in_the_way_are_kept_and_can_be_explained(self):
+        station = Station()
+        scans = station.reports / ".incoming-board/2/scans.txt"
+        scans.parent.mkdir(parents=True)
+        scans.write_text("idle: nothing\npress R1C1: nothing\nidle: nothing\n")
+        code, errors = station.start_alone()
+        self.assertEqual(code, 1)
+        self.assertIn(f"{scans} is in the way", errors)
+        self.assertEqual(explain(write_map("single.map", 1), scans),
+                         (0, "  open trace: K1.1 doesn't read when pressed\n", ""))
+
     def test_a_shift_starts_by_removing_a_half_written_test_or_nothing(self):
         for station, draw, name in self.drawn_trees():
             plant(draw, station.reports / name, 2)
@@ -461,6 +472,34 @@ class Paths(InItsOwnFolder):
                 code, errors = station.shift(boards, "--map", board_map, *limit, "--")
                 self.assertEqual((code, station.released.pop()), (1, ("REWORK", report)))
                 self.assertIn("the reports folder is full", errors)
+
+    def test_a_map_may_come_down_a_pipe_whatever_the_reports_path(self):
+        board_map = Path(write_map("large.map", 100)).read_text()  # More than a pipe holds at once.
+        for name in ["plain", "line\n2"]:
+            with self.subTest(name=name):
+                result = run(*shift_arguments(name), "--map", "/dev/stdin", input=board_map)
+                self.assertEqual(result, (1, "", UNREACHED))
+
+    def test_the_folder_is_made_even_if_the_map_or_the_options_are_refused(self):
+        Path("bad.map").write_text("row 1: ESC\n")
+        for name in ["plain", "line\n2"]:
+            for number, options in enumerate([["--map", "bad.map"], ["--explain", "gone.txt"], []]):
+                with self.subTest(name=name, options=options):
+                    code, _, _ = run("--reports", f"{name}/{number}", *options)
+                    self.assertEqual((code, os.listdir(f"{name}/{number}")), (2, []))
+
+    def test_a_signal_ends_the_whole_shift_whatever_the_reports_path(self):
+        for name in ["plain", "line\n2"]:
+            with (
+                self.subTest(name=name),
+                listen(PORT) as listener,
+                started(*shift_arguments(name)) as program,
+                listener.accept()[0] as connection,
+            ):
+                connection.settimeout(60)
+                self.assertEqual(connection.recv(100), b"NEXT\n")
+                program.terminate()
+                self.assertEqual((program.wait(60), connection.recv(100)), (-signal.SIGTERM, b""))
 
 
 class Maps(InItsOwnFolder):
