@@ -78,3 +78,27 @@ pub fn Circuit.scan(self, pressed: Key?) -> Scan {
 pub fn Circuit.scans(self) -> List<Scan> {
   [@scan(none)] + @layout.keys().map(pressed => @scan(pressed)) + [@scan(none)]
 }
+
+// Any mix of defects, for a test to draw. `plant` fits them to its board.
+pub type Plan = List<Defect> where it.size <= 6
+
+// Wraps the plan's rows and columns round, so that every defect is on the board.
+pub fn plant(layout: Str, plan: Plan) -> Circuit {
+  rows = grid(layout).rows
+  (height, width) = (rows.size, rows[0].size)
+  defects = plan.map(defect => match defect {
+    :rows_touch(a, b) => Defect.rows_touch(a % height, b % height)
+    :columns_touch(a, b) => :columns_touch(a % width, b % width)
+    :pads_touch(at) => :pads_touch(key(at.row % height, at.column % width))
+    :pads_stick(at) => :pads_stick(key(at.row % height, at.column % width))
+    :row_broken(row, first) => :row_broken(row % height, first % width)
+    :column_broken(column, first) => :column_broken(column % width, first % height)
+    :pad_lifted(at) => :pad_lifted(key(at.row % height, at.column % width))
+  })
+
+  // A trace that touches itself has no defect.
+  Circuit(
+    layout,
+    defects.filter(defect => not (defect is :rows_touch(a, b) | :columns_touch(a, b) and a == b)),
+  )
+}

@@ -1,4 +1,4 @@
-import ./circuit { Circuit, Defect, grid, key }
+import ./circuit { Circuit, Defect, Plan, grid, key, plant }
 import ./fixture { Fixture }
 import ./simulated_fixture { SimulatedFixture }
 import ./walk { walk }
@@ -118,28 +118,12 @@ test "a short that no scan can show is reported as the stuck switches that would
   expect diagnose(shorted.layout.keys(), shorted.scans()).all(fault => fault.is_planted(twin))
 }
 
-// The rest plants any mix of defects on a small board.
-type Line = Int where 0 <= it <= 3
-
-type Planted =
-  | rows(Line, Line)
-  | columns(Line, Line)
-  | pads(Line, Line)
-  | row_break(Line, Line)
-  | column_break(Line, Line)
-  | lifted(Line, Line)
-
-type Plan = List<Planted> where it.size <= 6
-
-fn plant(plan: Plan) -> Circuit {
-  Circuit("1111/1111/1111/1111", plan.filter_map(planted => match planted {
-    :rows(a, b) => if a == b { none } else { Defect.rows_touch(a, b) }
-    :columns(a, b) => if a == b { none } else { Defect.columns_touch(a, b) }
-    :pads(row, column) => Defect.pads_touch(key(row, column))
-    :row_break(row, first) => Defect.row_broken(row, first)
-    :column_break(column, first) => Defect.column_broken(column, first)
-    :lifted(row, column) => Defect.pad_lifted(key(row, column))
-  }))
+// The rest plants any mix of defects on a small board. `Circuit.scans` makes no key stick, so those
+// that can have stuck already.
+fn small_board(plan: Plan) -> Circuit {
+  var circuit = plant("1111/1111/1111/1111", plan)
+  for at in circuit.layout.keys() { circuit.press(at) }
+  circuit
 }
 
 // No press can show a short if every key on its traces is cut off, or reads when idle anyway.
@@ -174,16 +158,17 @@ fn Fault.is_planted(self, circuit: Circuit) -> Bool {
 }
 
 test "a board fails if anything was planted, and only for what was" (plan: Plan) {
-  circuit = plant(plan)
+  circuit = small_board(plan)
   faults = diagnose(circuit.layout.keys(), circuit.scans())
   expect faults.is_empty() == circuit.defects.is_empty()
   for fault in faults { expect fault.is_planted(circuit) }
 }
 
+type Line = Int where 0 <= it <= 3
 type Crossings = List<(Line, Line)> where it.size <= 6
 
 test "a board is judged as the robot leaves it" (plan: Plan, sticky: Crossings) {
-  var circuit = plant(plan)
+  var circuit = small_board(plan)
   for (row, column) in sticky { circuit.defects.push(:pads_stick(key(row, column))) }
   var fixture = SimulatedFixture { circuits: [circuit] }
   scans = with Fixture = edit fixture { walk(circuit.layout) }
@@ -214,7 +199,7 @@ fn share_a_net(nets: [List<Size>], a: Size, b: Size) -> Bool {
 
 // What's expected comes from the planted defects and the idle scan, and not from any symptom.
 test "every planted defect that a scan can show is named in full" (plan: Plan, gaps: Crossings) {
-  var circuit = plant(plan)
+  var circuit = small_board(plan)
   for (row, column) in gaps { circuit.layout.rows[row][column] = false }
   faults = diagnose(circuit.layout.keys(), circuit.scans())
 
@@ -256,7 +241,7 @@ fn silent_keys(fault: Fault) -> List<Key> {
 }
 
 test "a trace is blamed for two or more silent keys, and never for one" (plan: Plan) {
-  circuit = plant(plan)
+  circuit = small_board(plan)
   faults = diagnose(circuit.layout.keys(), circuit.scans())
   expect faults.all(fault => fault is not :open(:trace(_, [_])))
   lone = faults.filter(fault => fault is :open(:key(_))).flat_map(silent_keys)

@@ -1,6 +1,6 @@
 import grants
 import system { FakeStdout }
-import ./circuit { Circuit, Defect, key }
+import ./circuit { Circuit, Plan, key, plant }
 import ./filer { Filer, Filing }
 import ./fixture { Fixture }
 import ./report { scans_text }
@@ -11,31 +11,15 @@ import ./station { run_shift }
 
 with Fixture = SimulatedFixture {}, Stdout, Console = FakeStdout.new()
 
-// The board has a fifth row and a fifth column, which have no keys.
-type Line = Int where 0 <= it <= 4
-type Kind = Int where 0 <= it <= 6
-type Plan = List<(Kind, Line, Line)> where it.size <= 6
-
-fn defect(kind: Kind, a: Line, b: Line) -> Defect {
-  [
-    Defect.rows_touch(a, b),
-    :columns_touch(a, b),
-    :pads_touch(key(a, b)),
-    :pads_stick(key(a, b)),
-    :row_broken(a, b),
-    :column_broken(a, b),
-    :pad_lifted(key(a, b)),
-  ][kind]
-}
-
 test "a map keeps any variant's verdict and scans, which explain as its shift reported" (
   drawn: DrawnVariant,
   plan: Plan,
 ) {
   (board_map, bits) =
     each((drawn.design.map(), drawn.design.layout()), (drawn.map(), drawn.layout()))
-  layout = bits.replace("/", "0/") + "0/00000"
-  circuit = Circuit(layout, plan.map(((kind, a, b)) => defect(kind, a, b)))
+
+  // The board has a fifth row and a fifth column, which have no keys.
+  circuit = plant(bits.replace("/", "0/") + "0/00000", plan)
   var filer = Filer.open(grants.writable("reports"), 65_536, 1 << 20)
   for map in [some(board_map), none] {
     Fixture.circuits.push(circuit)
