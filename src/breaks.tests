@@ -77,7 +77,11 @@ test "an optional key that's on the board ends a run, or is part of it, like any
   expect on_pad("A TAB", map) == ["row 2 is broken between S and A, and doesn't reach A TAB"]
 }
 
-// The tickets' rule, word for word. It works on labels, and shares nothing with locate_breaks.
+// A plain model of which breaks are blamed. It works on labels, and shares nothing with
+// locate_breaks. A line's run is its silent keys from the far end back to the first that isn't
+// silent, passing over those that the board lacks. The run with the most keys not yet explained is
+// blamed, two at least, and the earlier line on a tie, until there's none. Each is reported in that
+// order, with its whole run, and the other silent keys follow.
 fn by_the_rule(lines: [(Text, List<Text>)], silent: [Text], lacking: [Text] = []) -> List<Text> {
   var said = List<Text>(), left = copy silent
   loop {

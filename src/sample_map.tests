@@ -29,8 +29,13 @@ pub data DrawnMap { crossings: [DrawnCrossing; 16], line_ranks: [u8; 16] }
 pub data DrawnCrossing { is_gap: (Bool, Bool), on_row: DrawnPlace, on_column: DrawnPlace }
 pub data DrawnPlace { is_on_fork: (Bool, Bool), distance: u8 }
 
-// Only one crossing in four is a gap, and one always has a key.
-fn DrawnMap.has_key(self, at: Size) -> Bool { at == 5 or @crossings[at].is_gap != (true, true) }
+// Every drawn map and board has a key at this crossing, R2C2, since one with no keys is refused.
+const always_has_key = 5
+
+// Only one crossing in four is a gap.
+fn DrawnMap.has_key(self, at: Size) -> Bool {
+  at == always_has_key or @crossings[at].is_gap != (true, true)
+}
 
 pub fn DrawnMap.layout(self) -> Text { layout_where(at => @has_key(at)) }
 
@@ -74,9 +79,8 @@ pub data DrawnVariant { design: DrawnMap, presence: [Presence; 16] }
 
 pub type Presence = required | optional | lacking
 
-// The board keeps the key that every drawn map has, since one with no keys isn't a board.
 pub fn DrawnVariant.layout(self) -> Text {
-  layout_where(at => @design.has_key(at) and (at == 5 or @presence[at] != :lacking))
+  layout_where(at => @design.has_key(at) and (at == always_has_key or @presence[at] != :lacking))
 }
 
 pub fn DrawnVariant.map(self) -> BoardMap {

@@ -1,7 +1,7 @@
-fn key(row: Size, column: Size) -> Key { Key { row, column } }
+import ./circuit { grid, key }
 
 fn symptoms(pressed: Key?, bits: Str) -> List<Symptom> {
-  classify(Scan { pressed, read: Grid.parse(bits)?.keys() else panic("bad bits in a test") })
+  classify(Scan { pressed, read: grid(bits).keys() })
 }
 
 test "a right scan has no symptoms" {
