@@ -7,7 +7,6 @@ import (
 	"fmt"
 	"io/fs"
 	"os"
-	"path/filepath"
 	"slices"
 	"syscall"
 	"unsafe"
@@ -28,11 +27,13 @@ func unlessGone(path string, err error) error {
 	return err
 }
 
-// holds looks for the files in an open folder, wherever that has been moved to.
-func holds(folder *os.File, within string, files []testFile) bool {
-	return !slices.ContainsFunc(files, func(file testFile) bool {
-		return syscall.Faccessat(int(folder.Fd()), filepath.Join(within, file.name), syscall.F_OK, 0) != nil
-	})
+func existsIn(folder *os.File, path string) bool {
+	return syscall.Faccessat(int(folder.Fd()), path, syscall.F_OK, 0) == nil
+}
+
+// createUnnamed makes a file on the folder's disk that no folder lists.
+func createUnnamed(folder string) (*os.File, error) {
+	return os.OpenFile(folder, os.O_WRONLY|oTmpfile, 0o666)
 }
 
 // link gives an unnamed file a name that's free. Go has no linkat of its own.
@@ -76,7 +77,7 @@ func syncAfter(change func() error, paths ...string) error {
 	return folder.Sync()
 }
 
-func writeFile(path string, text string) error {
+func writeNew(path string, text string) error {
 	file, err := os.OpenFile(path, os.O_WRONLY|os.O_CREATE|os.O_EXCL, 0o666)
 	if err != nil {
 		return err

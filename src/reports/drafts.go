@@ -1,4 +1,4 @@
-// Where a test is written before it is filed, and clearing away one that never was.
+// Where a test is written before it's renamed into place, and clearing away one that never was.
 
 package reports
 
@@ -9,42 +9,98 @@ import (
 	"path/filepath"
 )
 
-// A test is written here, and then renamed into place whole. No serial's folder starts with a dot.
-const incomingName = ".incoming"
-
-// A new board's folder is written here with its first test in it, so it can't be moved away empty.
-const incomingBoardName = ".incoming-board"
-
-// All that a half-written test can consist of, and the type of each. Nothing else is ever removed.
-var halfWritten = map[string]fs.FileMode{
-	incomingName:                 fs.ModeDir,
-	incomingName + "/scans.txt":  0,
-	incomingName + "/report.txt": 0,
-
-	incomingBoardName:                   fs.ModeDir,
-	incomingBoardName + "/1":            fs.ModeDir,
-	incomingBoardName + "/1/scans.txt":  0,
-	incomingBoardName + "/1/report.txt": 0,
+// A draft is laid out just like the folder that it will be renamed to.
+type draft struct {
+	name       string // At the top of the reports folder. No serial's folder starts with a dot.
+	testFolder string // Where the files are, inside the draft.
 }
 
-// clear removes a half-written test. If anything else is under that name, it removes nothing.
-func (f *Folder) clear(name string) error {
+var (
+	// This becomes SERIAL, with the test already in it, so a board's folder can't be moved away empty.
+	newBoardDraft = draft{name: ".incoming-board", testFolder: firstNumber}
+
+	// This becomes SERIAL/N.
+	retestDraft = draft{name: ".incoming", testFolder: "."}
+)
+
+func draftFor(to slot) draft {
+	if to.isNewBoard {
+		return newBoardDraft
+	}
+	return retestDraft
+}
+
+func (d draft) path(reports string) string {
+	return filepath.Join(reports, d.name)
+}
+
+// files lists the paths of the test's files, inside the draft.
+func (d draft) files() (paths [len(fileNames)]string) {
+	for i, name := range fileNames {
+		paths[i] = filepath.Join(d.testFolder, name)
+	}
+	return paths
+}
+
+// parts gives the type of all that a finished draft consists of, by its path inside the draft.
+func (d draft) parts() map[string]fs.FileMode {
+	parts := map[string]fs.FileMode{".": fs.ModeDir, d.testFolder: fs.ModeDir}
+	for _, file := range d.files() {
+		parts[file] = 0 // A regular file.
+	}
+	return parts
+}
+
+// write puts the test in the draft's folder, which the caller has just made, and returns that, open.
+func (d draft) write(reports string, test texts) (*os.File, error) {
+	path := d.path(reports)
+	testFolder := filepath.Join(path, d.testFolder)
+	if err := os.MkdirAll(testFolder, 0o777); err != nil {
+		return nil, err
+	}
+	err := syncAfter(func() error {
+		for i, file := range d.files() {
+			if err := writeNew(filepath.Join(path, file), test[i]); err != nil {
+				return err
+			}
+		}
+		return nil
+	}, testFolder, path)
+	if err != nil {
+		return nil, err
+	}
+	return os.Open(path)
+}
+
+// isComplete looks for the files in the draft's open folder, wherever that has been moved to.
+func (d draft) isComplete(folder *os.File) bool {
+	for _, file := range d.files() {
+		if !existsIn(folder, file) {
+			return false
+		}
+	}
+	return true
+}
+
+// clear removes a half-written draft. If anything else is there, it removes nothing.
+func (d draft) clear(reports string) error {
+	path, parts := d.path(reports), d.parts()
 	var ours []string
 	var other string
-	err := filepath.WalkDir(filepath.Join(f.path, name), func(path string, entry fs.DirEntry, err error) error {
+	err := filepath.WalkDir(path, func(found string, entry fs.DirEntry, err error) error {
 		if err != nil {
-			return unlessGone(path, err)
+			return unlessGone(found, err)
 		}
-		within, err := filepath.Rel(f.path, path)
-		if kind, isOurs := halfWritten[within]; isOurs && kind == entry.Type() {
-			ours = append(ours, path)
+		inside, err := filepath.Rel(path, found)
+		if kind, isPart := parts[inside]; isPart && kind == entry.Type() {
+			ours = append(ours, found)
 		} else {
-			other = path
+			other = found
 		}
 		return err
 	})
 	if other != "" {
-		return fmt.Errorf("%s is in the way, as a shift keeps %s for itself", other, name)
+		return fmt.Errorf("%s is in the way, as a shift keeps %s for itself", other, d.name)
 	}
 	for i := len(ours) - 1; i >= 0 && err == nil; i-- {
 		err = unlessGone(ours[i], os.Remove(ours[i]))

@@ -1,4 +1,12 @@
-// Filing a test, and trying again if a move upsets that.
+// Filing a test while a job may be moving files or folders away. There are two ways to do it, and
+// each is safe against the kind of job that can upset the other:
+//
+//   - fileTogether renames a finished draft into place. Neither a job that moves folders nor a kill
+//     can split the test. But a job that moves files can take one from the draft.
+//   - fileSingly names each file only once it's finished, so a job that moves files can't take one
+//     early. But a job that moves folders, or a kill, can come between the two files.
+//
+// A try that's upset fails, and the next one goes the way that's safe against what upset it.
 
 package reports
 
@@ -8,7 +16,6 @@ import (
 	"io/fs"
 	"os"
 	"path/filepath"
-	"strconv"
 	"syscall"
 )
 
@@ -27,14 +34,13 @@ func (f *Folder) File(serial string, scans string, report string) (string, error
 	}
 
 	name := folderName(serial)
-	files := []testFile{{"scans.txt", scans}, {"report.txt", report}}
 	for try := 1; ; try++ {
-		number, err := f.tryFile(files, filepath.Join(f.path, name))
+		number, err := f.tryFile(texts{scans, report}, filepath.Join(f.path, name))
 		if err == nil {
 			return name + "/" + number, nil
 		}
 		f.filesAreTaken = errors.Is(err, errTaken)
-		// Some disks have no unnamed files, and there a test can only be filed whole.
+		// Some disks have no unnamed files, and there a test's files can only be filed together.
 		isWorthRetrying := f.filesAreTaken || mayBeAMove(err) || errors.Is(err, errors.ErrUnsupported)
 		if !isWorthRetrying || try == maxTries {
 			return "", err
@@ -48,120 +54,83 @@ func mayBeAMove(err error) bool {
 }
 
 // tryFile files a test in the board's folder as it is now, and returns the test's number.
-func (f *Folder) tryFile(files []testFile, boardFolder string) (string, error) {
-	earlier, err := os.ReadDir(boardFolder)
-	isNew := errors.Is(err, fs.ErrNotExist)
-	if err != nil && !isNew {
+func (f *Folder) tryFile(test texts, boardFolder string) (string, error) {
+	to, err := nextSlot(boardFolder)
+	if err != nil {
 		return "", err
 	}
-	number := strconv.Itoa(lastNumber(earlier) + 1)
-	needed := blockBytes
-	for _, file := range files {
-		needed += spaceFor(len(file.text))
-	}
-	if isNew {
-		number, needed = "1", needed+blockBytes
-	}
-	if err := f.reserve(needed); err != nil {
+	if err := f.reserve(spaceForTest(test, to)); err != nil {
 		return "", err
 	}
-
-	test := filepath.Join(boardFolder, number)
-	switch {
-	case f.filesAreTaken && isNew:
-		return number, f.fileSingly(files, boardFolder, test)
-	case f.filesAreTaken:
-		return number, f.fileSingly(files, test)
-	case isNew:
-		return number, f.fileWhole(files, incomingBoardName, number, boardFolder)
-	default:
-		return number, f.fileWhole(files, incomingName, ".", test)
+	if f.filesAreTaken {
+		return to.number, f.fileSingly(test, to)
 	}
+	return to.number, f.fileTogether(test, to)
 }
 
-// fileWhole makes the named folder with the files at `within`, and then renames it to target.
-func (f *Folder) fileWhole(files []testFile, name string, within string, target string) (err error) {
-	incoming := filepath.Join(f.path, name)
-	if err := os.Mkdir(incoming, 0o777); err != nil {
+func (f *Folder) fileTogether(test texts, to slot) (err error) {
+	draft := draftFor(to)
+	if err := os.Mkdir(draft.path(f.path), 0o777); err != nil {
 		return err
 	}
 	defer func() {
 		if err != nil {
-			err = errors.Join(err, f.clear(name))
+			err = errors.Join(err, draft.clear(f.path))
 		}
 	}()
 
-	folder, err := writeIncoming(files, incoming, within)
+	written, err := draft.write(f.path, test)
 	if mayBeAMove(err) {
 		return fmt.Errorf("%w: %w", errTaken, err)
 	} else if err != nil {
 		return err
 	}
-	defer folder.Close()
+	defer written.Close()
 	// A test that has already lost a file needn't be left in the board's folder.
-	if !holds(folder, within, files) {
+	if !draft.isComplete(written) {
 		return errTaken
 	}
-	rename := func() error { return renameNew(incoming, target) }
-	if err := syncAfter(rename, filepath.Dir(target), f.path); err != nil {
+	newFolder := to.newFolders()[0]
+	rename := func() error { return renameNew(draft.path(f.path), newFolder) }
+	if err := syncAfter(rename, filepath.Dir(newFolder), f.path); err != nil {
 		return err
 	}
 	// A file that's there now has stood under its own name. One that's missing may never have.
-	if !holds(folder, within, files) {
+	if !draft.isComplete(written) {
 		return errTaken
 	}
 	return nil
 }
 
-// writeIncoming puts the files on the disk at `within`, and returns the incoming folder, open.
-func writeIncoming(files []testFile, incoming string, within string) (*os.File, error) {
-	test := filepath.Join(incoming, within)
-	if err := os.MkdirAll(test, 0o777); err != nil {
-		return nil, err
-	}
-	err := syncAfter(func() error {
-		for _, file := range files {
-			if err := writeFile(filepath.Join(test, file.name), file.text); err != nil {
-				return err
-			}
-		}
-		return nil
-	}, test, incoming)
-	if err != nil {
-		return nil, err
-	}
-	return os.Open(incoming)
-}
-
-// fileSingly makes the folders, and puts the files in the last. A file has no name until it's whole and
-// gets its own, so nothing can take it early.
-func (f *Folder) fileSingly(files []testFile, folders ...string) error {
+func (f *Folder) fileSingly(test texts, to slot) error {
 	var unnamed []*os.File
-	for _, file := range files {
-		written, err := os.OpenFile(f.path, os.O_WRONLY|oTmpfile, 0o666)
+	for _, text := range test {
+		file, err := createUnnamed(f.path)
 		if err != nil {
 			return err
 		}
-		defer written.Close()
-		if err := writeSynced(written, file.text); err != nil {
+		defer file.Close()
+		if err := writeSynced(file, text); err != nil {
 			return err
 		}
-		unnamed = append(unnamed, written)
+		unnamed = append(unnamed, file)
 	}
 
-	for _, folder := range folders {
+	for _, folder := range to.newFolders() {
 		if err := os.Mkdir(folder, 0o777); err != nil {
 			return err
 		}
 	}
-	test := folders[len(folders)-1]
-	return syncAfter(func() error {
-		for i, file := range files {
-			if err := link(unnamed[i], filepath.Join(test, file.name)); err != nil {
+	return syncAfter(func() (err error) {
+		for i, file := range unnamed {
+			if err := link(file, filepath.Join(to.testFolder(), fileNames[i])); err != nil {
 				return err
 			}
 		}
 		// Each file's count of names has changed too.
-		return errors.Join(unnamed[0].Sync(), unnamed[1].Sync())
-	}, test, filepath.Dir(test), f.path)
+		for _, file := range unnamed {
+			err = errors.Join(err, file.Sync())
+		}
+		return err
+	}, to.testFolder(), to.boardFolder, f.path)
 }

@@ -17,8 +17,7 @@ type Folder struct {
 	maxFolderBytes int
 	usedBytes      int
 
-	// A job that moves folders can't split a test that's filed whole, and one that moves files can't
-	// take one early if they're filed singly. So the last try that was upset picks which way is used.
+	// The last try that failed lost a file to a job. This picks the way of filing (filing.go).
 	filesAreTaken bool
 }
 
@@ -49,7 +48,7 @@ func (f *Folder) takeOver() error {
 		return err
 	}
 	// A shift that was killed may have left half a test.
-	if err := errors.Join(f.clear(incomingName), f.clear(incomingBoardName)); err != nil {
+	if err := errors.Join(retestDraft.clear(f.path), newBoardDraft.clear(f.path)); err != nil {
 		return err
 	}
 	return f.measure()

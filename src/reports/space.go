@@ -16,6 +16,14 @@ func spaceFor(size int) int {
 	return (size + blockBytes - 1) / blockBytes * blockBytes
 }
 
+func spaceForTest(test texts, to slot) int {
+	space := len(to.newFolders()) * blockBytes
+	for _, text := range test {
+		space += spaceFor(len(text))
+	}
+	return space
+}
+
 func (f *Folder) reserve(needed int) error {
 	// Someone may have moved old reports away since the last count.
 	if needed > f.maxFolderBytes-f.usedBytes {
