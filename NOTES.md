@@ -53,7 +53,8 @@
 
 ### The reports folder
 
-- The folder is made if it's missing, even if the options or the map are then refused.
+- The folder is made if it's missing, even if the options or the map are then refused. One whose path
+  has a newline isn't, if the command line can't be parsed or the map's file can't be read.
 - Only one shift at a time can file in a folder. Links in its path are followed once, when the shift
   starts. If its path has a newline, the shift goes on filing in it even if it's moved.
 - Its space is counted in 4 KiB blocks, with one for each folder inside it. Moving old reports away makes

@@ -5,7 +5,8 @@ limits src/main.stet
   may connect to $--fixture
   may read $--map, $--explain
   may edit $--reports
-  may run /proc/self/exe *
-  only src/restart may use programs, exec.any_program, exec.replace
+  may run /proc/self/exe --reports . *
+  only src/restart may use programs, exec.any_argument, exec.any_input
+  only src/main may use src/restart.run_inside
 
 foreign src/filer sandboxed

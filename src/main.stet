@@ -8,13 +8,13 @@ import grants
 import io
 import settings
 import system
-import ./board_map { BadMap, BoardMap }
+import ./board_map { BoardMap }
 import ./explain { explain }
 import ./filer { Filer }
 import ./fixture { Fixture, FixtureError }
 import ./limit { FileLimit }
 import ./link { Link }
-import ./restart { restart_in }
+import ./restart
 import ./station { NotFiled, WrongBoard, run_shift }
 
 // The rules on test_board only hold if nothing else files a report or releases a board.
@@ -38,50 +38,46 @@ Options is cli.Cli {
   explain as "--explain SCANS"
 }
 
-fn stop(message: Str, exit_code: u8 = 1) -> u8 {
-  io.report(exit_code, "matrix-short-finder: {system.unquoted_line(message)}")
-}
-
-fn wrong_option(message: LogLine) -> u8 { cli.report(cli.invalid("matrix-short-finder", message)) }
-
-fn refuse_map(e: BadMap) -> u8 { stop("can't use the map: {e.reason}", exit_code: 2) }
-
-fn read_map(file: Path) -> BoardMap {
-  BoardMap.parse(io.read(file) catch e { fail BadMap { reason: "{e}" } })
-}
-
 fn main() -> u8 {
   options = cli.read<Options>("matrix-short-finder") catch e { return cli.report(e) }
-  if options.reports is some(reports) and reports.text().has('\n') {
-    restart_in(reports.path(), options.map?.path()) catch failure {
-      return match failure {
-        BadMap(e) => refuse_map(e)
-        io.Error(e) => stop("can't use the reports folder: {e}")
-      }
-    }
+  map_file = read_if_given(options.map?.path()) catch e { return refuse_map("{e}") }
+  make_reports_folder(options) catch e { return refuse_folder("{e}") }
+  map = map_file.map(file => BoardMap.parse(file)) catch e { return refuse_map(e.reason) }
+
+  match options.explain {
+    some(scans) => print_explanation(scans.path(), options, map)
+    none => start_shift(options, map, map_file)
   }
+}
 
-  map: BoardMap? = if options.map is some(file) {
-    read_map(file.path()) catch e { return refuse_map(e) }
-  } else {
-    none
+fn read_if_given(path: Path?) -> List<u8>? { io.read(try path) }
+
+// Stet makes the folder before main starts, unless it leaves that out of the filer's sandbox.
+fn make_reports_folder(options: Options) {
+  if options.reports is some(reports) and restart.is_left_out(reports) {
+    io.make_folders(reports.path())
   }
+}
 
-  if options.explain is some(scans) {
-    if options.fixture is not none or options.reports is not none {
-      return wrong_option("--explain can't be used with --fixture or --reports")
-    }
-
-    return print_explanation(scans.path(), map else return wrong_option("--explain needs --map"))
-  }
-
+fn start_shift(options: Options, map: BoardMap?, map_file: [u8]?) -> u8 {
   address = options.fixture else return wrong_option("--fixture is needed")
   reports = options.reports else return wrong_option("--reports is needed")
+  if restart.is_left_out(reports) {
+    return restart.run_inside(
+      reports.path(),
+      address,
+      map_file,
+      options.max_file_bytes,
+      options.max_folder_bytes,
+    ) catch e {
+      refuse_folder("{e}")
+    }
+  }
 
   // The people at rework read these files, so they aren't private to this user.
   folder = grants.writable(reports.path(), new_files: :default)
   var filer = Filer.open(folder, options.max_file_bytes, options.max_folder_bytes) catch e {
-    return stop("can't use the reports folder: {e.message}")
+    return refuse_folder(e.message)
   }
 
   var link = Link.connect(address) catch e { return stop("can't reach the fixture: {e.reason}") }
@@ -100,7 +96,12 @@ fn main() -> u8 {
   0
 }
 
-fn print_explanation(scans: Path, map: BoardMap) -> u8 {
+fn print_explanation(scans: Path, options: Options, given_map: BoardMap?) -> u8 {
+  if options.fixture is not none or options.reports is not none {
+    return wrong_option("--explain can't be used with --fixture or --reports")
+  }
+
+  map = given_map else return wrong_option("--explain needs --map")
   scans_file = io.read_text(scans) catch e { return stop("can't read the scans file: {e}") }
   text = explain(map, scans_file) catch e {
     return stop("can't explain the scans file: {e.reason}")
@@ -109,3 +110,13 @@ fn print_explanation(scans: Path, map: BoardMap) -> u8 {
   Console.print(text.trim_suffix("\n"))
   0
 }
+
+fn stop(message: Str, exit_code: u8 = 1) -> u8 {
+  io.report(exit_code, "matrix-short-finder: {system.unquoted_line(message)}")
+}
+
+fn refuse_map(reason: Str) -> u8 { stop("can't use the map: {reason}", exit_code: 2) }
+
+fn refuse_folder(reason: Str) -> u8 { stop("can't use the reports folder: {reason}") }
+
+fn wrong_option(message: LogLine) -> u8 { cli.report(cli.invalid("matrix-short-finder", message)) }

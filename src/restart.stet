@@ -1,37 +1,34 @@
-// Stet sets up the filer's sandbox before main starts, and leaves out a folder whose path has a
-// newline. So the command starts again inside such a folder, where its path is just ".".
-import exec
-import io
-import net
-import ./board_map { BadMap }
+// Runs a shift whose reports path has a newline. Stet sets up the filer's sandbox before main
+// starts, and leaves such a folder out. So a second copy of the program runs the shift from inside
+// that folder, where its path is just ".". README.md says what that access costs.
+import addr
+import cli
+import exec { any_argument }
+import settings
 
-// Replaces this process, with the same options. It only comes back if it fails.
-pub fn restart_in(reports: Path, map: Path?) {
-  // The last of an option's values is the one that counts, and no option may follow a "--".
-  var arguments: List<Text> = Env.args().filter(word => word != "--").map(word => "{word}")
-  arguments.append(["--reports", "."])
-  var start = exec.Start { folder: reports }
+pub fn is_left_out(reports: cli.File) -> Bool { reports.text().has('\n') }
 
-  // The map's path may mean something else from there, so it goes in as standard input.
-  input = if map is some(file) {
-    open_as_stream(file) catch e { fail BadMap { reason: "{e}" } }
-  } else {
-    none
+// Waits for the shift to end, and returns its exit code. The map goes in as standard input, since
+// it may have come from a pipe, and its path may mean something else from inside the folder.
+pub fn run_inside(
+  reports: Path,
+  fixture: settings.Peer,
+  map_file: [u8]?,
+  max_file_bytes: Int,
+  max_folder_bytes: Int,
+) -> u8 {
+  address = addr.join_host_port(fixture.host, u16(fixture.port.number()))
+  map: Text? = if map_file is none { none } else { "/dev/stdin" }
+  command: Command = "/proc/self/exe --reports . --fixture={any_argument(address)} --map={any_argument(map)} --max-file-bytes {max_file_bytes} --max-folder-bytes {max_folder_bytes}"
+
+  // It shares this program's output and its terminal's signals, and is killed if this one is.
+  start = exec.Start {
+    folder: reports,
+    output: :inherit,
+    error: :inherit,
+    group: :inherit,
+    input_permit: exec.any_input(),
   }
 
-  if input is some(stream) {
-    start.input = :conn(stream.id())
-    arguments.append(["--map", "/dev/stdin"])
-  }
-
-  io.make_folders(reports)
-  fail io.error(reports, exec.replace(exec.any_program("/proc/self/exe", arguments), start))
-}
-
-fn open_as_stream(path: Path) -> net.Conn {
-  file = io.open(path)
-  match Exec.from_file(file.handle, 0) {
-    :ok(stream) => stream
-    :failed(reason) => fail file.error(reason)
-  }
+  u8(exec.run(command, start, input: map_file).code())
 }

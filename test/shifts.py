@@ -473,6 +473,15 @@ class Paths(InItsOwnFolder):
                 self.assertEqual((code, station.released.pop()), (1, ("REWORK", report)))
                 self.assertIn("the reports folder is full", errors)
 
+    def test_files_are_cut_to_the_limit_whatever_the_reports_path(self):
+        station = Station("line\n2")
+        self.assertEqual(station.shift([shorted("KB-1", 4)], "--max-file-bytes", "512"), (0, ""))
+        self.assertTrue((station.reports / "KB-1/1/scans.txt").read_text().endswith(CUT_NOTICE))
+
+    def test_an_ipv6_fixture_is_called_whatever_the_reports_path(self):
+        options = ["--fixture", f"[::1]:{PORT}", "--reports"]
+        self.assertEqual(run(*options, "line\n2"), run(*options, "plain"))
+
     def test_a_map_may_come_down_a_pipe_whatever_the_reports_path(self):
         board_map = Path(write_map("large.map", 100)).read_text()  # More than a pipe holds at once.
         for name in ["plain", "line\n2"]:
