@@ -1,7 +1,7 @@
 // Reads back a file of scans that a shift wrote.
 import ./limit { was_cut }
 import ./report { scan_line }
-import ./scan { Key, Scan, are_in_order, is_whole, parse_position }
+import ./scan { Key, Scan, are_in_order, is_well_formed, parse_position }
 import ./scans_format { file_of, file_splits, line_of, line_splits, name_of, names_of }
 
 pub data BadScans { reason: Text }
@@ -9,11 +9,11 @@ pub data BadScans { reason: Text }
 // Takes only lines that a shift could have written. Which keys they press is left to the caller.
 pub fn parse_scans(text: Str) -> List<Scan> {
   // Nothing in the file is skipped, and nothing is added.
-  claim if succeeds { text.bytes == file_of(result) and is_whole(result) }
+  claim if succeeds { text.bytes == file_of(result) and is_well_formed(result) }
 
   // Whatever a shift files uncut reads back the same.
   claim every filed: List<Scan> {
-    if is_whole(filed) and text.bytes == file_of(filed) { succeeds and result == filed }
+    if is_well_formed(filed) and text.bytes == file_of(filed) { succeeds and result == filed }
   }
 
   // The notice of a cut has a bracket, and no scan's line does.
@@ -25,7 +25,7 @@ pub fn parse_scans(text: Str) -> List<Scan> {
     invariant text.bytes == file_of(scans) + rest.bytes
     invariant every scan in scans { are_in_order(scan.read) }
     invariant every filed: List<Scan> {
-      if is_whole(filed) and text.bytes == file_of(filed) {
+      if is_well_formed(filed) and text.bytes == file_of(filed) {
         scans.size <= filed.size
           and scans == filed[..scans.size]
           and rest.bytes == file_of(filed[scans.size..])
@@ -34,7 +34,7 @@ pub fn parse_scans(text: Str) -> List<Scan> {
 
     (line, after) = rest.cut('\n')
     prove every filed: List<Scan> {
-      if is_whole(filed) and text.bytes == file_of(filed) {
+      if is_well_formed(filed) and text.bytes == file_of(filed) {
         scans.size < filed.size
           and line.bytes == line_of(filed[scans.size])
           and after is some(later)

@@ -43,7 +43,7 @@ pub fn find_opens(keys: [Key], silent: [Key]) -> List<Open> {
   }
 
   var opens = List<Open>(), unexplained = copy silent
-  while likeliest_break(keys, silent, unexplained) is some(trace) {
+  while likeliest_broken_trace(keys, silent, unexplained) is some(trace) {
     invariant every key in silent {
       unexplained.has(key) or any open in opens { open.names(key) }
     }
@@ -57,7 +57,7 @@ pub fn find_opens(keys: [Key], silent: [Key]) -> List<Open> {
 
 // A trace that is wholly dead comes first. Otherwise four dead columns on a board of three rows
 // would be blamed on the rows, which have more silent keys each.
-fn likeliest_break(keys: [Key], silent: [Key], unexplained: [Key]) -> Trace? {
+fn likeliest_broken_trace(keys: [Key], silent: [Key], unexplained: [Key]) -> Trace? {
   claim if result is some(trace) {
     any key in unexplained { trace.holds(key) }
   }

@@ -57,7 +57,7 @@ pub spec fn Scan.is_right(self) -> Bool {
 }
 
 // There's an idle scan at each end, and each scan's readings are in order.
-pub spec fn is_whole(scans: [Scan]) -> Bool {
+pub spec fn is_well_formed(scans: [Scan]) -> Bool {
   scans.size >= 2
     and scans[0].pressed is none
     and scans[scans.size - 1].pressed is none
@@ -66,7 +66,7 @@ pub spec fn is_whole(scans: [Scan]) -> Bool {
 
 // The scans that a shift takes of a board with these keys.
 pub spec fn is_walk(scans: [Scan], keys: [Key]) -> Bool {
-  is_whole(scans)
+  is_well_formed(scans)
     and scans.size == keys.size + 2
     and every at, key in keys { scans[at + 1].pressed == key }
 }
