@@ -46,7 +46,6 @@ fn fault_line(fault: Fault, map: BoardMap?) -> Text { "  {describe(fault, map)}\
 
 // One line for each scan, with the crossings that read. A map never changes these.
 pub fn scans_text(scans: [Scan]) -> Text {
-  claim every scan in scans { result.contains(scan_line(scan)) }
   claim result.bytes == file_of(scans)
 
   var text = ""

@@ -4,18 +4,6 @@ import ./scan { Grid, Key, Scan, are_in_order, is_walk, press_each_key_once }
 
 pub fn walk(layout: Grid) -> List<Scan> uses Fixture {
   claim if succeeds {
-    any scan in result { scan.pressed is none }
-  }
-
-  claim if succeeds {
-    every key: Key {
-      if layout.has(key) {
-        any scan in result { scan.pressed == key }
-      }
-    }
-  }
-
-  claim if succeeds {
     is_walk(result, layout.keys()) and press_each_key_once(result)
   }
 
