@@ -1,10 +1,9 @@
 // Diagnoses a board that's already at rework, from its filed scans and a map.
 import ./board_map { BoardMap }
 import ./diagnosis { diagnose }
-import ./filed_scans { BadScans, bad_line, parse_scans }
+import ./filed_scans { BadScans, bad_line, file_of, parse_scans }
 import ./report { explanation }
 import ./scan { Grid, Key, Scan, are_in_order, is_walk, press_each_key_once }
-import ./scans_format { file_of }
 
 pub fn explain(map: BoardMap, scans_file: Str) -> Text {
   (keys, scans) = read_walk(map, scans_file)

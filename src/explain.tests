@@ -1,9 +1,9 @@
 import grants
 import system { FakeStdout }
 import ./circuit { Circuit, Plan, key, plant }
+import ./filed_scans { scans_text }
 import ./filer { Filer, Filing }
 import ./fixture { Fixture }
-import ./report { scans_text }
 import ./sample_map { DrawnVariant, pad, pad_with_optional }
 import ./sample_scans { good_scans }
 import ./simulated_fixture { SimulatedFixture }

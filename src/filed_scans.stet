@@ -1,10 +1,25 @@
-// Reads back a file of scans that a shift wrote.
+// Writes a file of scans and reads it back. Both are proved to follow the format at the end.
 import ./limit { was_cut }
-import ./report { scan_line }
 import ./scan { Key, Scan, are_in_order, is_well_formed, parse_position }
-import ./scans_format { file_of, file_splits, line_of, line_splits, name_of, names_of }
 
 pub data BadScans { reason: Text }
+
+// One line for each scan, with the crossings that read. A map never changes these.
+pub fn scans_text(scans: [Scan]) -> Text {
+  claim result.bytes == file_of(scans)
+
+  var text = ""
+  for scan in scans { text.add(scan_line(scan)) }
+  text
+}
+
+fn scan_line(scan: Scan) -> Text {
+  claim result.bytes == line_of(scan) + ['\n']
+
+  title = if scan.pressed is some(key) { "press {key.name()}" } else { "idle" }
+  names = scan.read.map(key => key.name()).join(" ")
+  "{title}: {if scan.read.is_empty() { "nothing" } else { names }}\n"
+}
 
 // Takes only lines that a shift could have written. Which keys they press is left to the caller.
 pub fn parse_scans(text: Str) -> List<Scan> {
@@ -117,4 +132,44 @@ fn parse_key(name: Str) -> Key? {
 
   (row, column) = (try name.strip_prefix("R")).cut('C')
   Key { row: try parse_position(row), column: try parse_position(try column) }
+}
+
+// The rest is the format, for proofs. It has to stay apart from the code that it checks.
+
+spec fn name_of(key: Key) -> [u8] { "R{key.row + 1}C{key.column + 1}".bytes }
+
+spec fn names_of(keys: [Key]) -> [u8] { keys.map(key => name_of(key)).join(" ") }
+
+spec fn title_of(scan: Scan) -> [u8] {
+  if scan.pressed is some(key) { "press ".bytes + name_of(key) } else { "idle".bytes }
+}
+
+spec fn reading_of(scan: Scan) -> [u8] {
+  if scan.read.is_empty() { "nothing".bytes } else { names_of(scan.read) }
+}
+
+spec fn line_of(scan: Scan) -> [u8] { title_of(scan) + [':'] + [' '] + reading_of(scan) }
+
+pub spec fn file_of(scans: [Scan]) -> [u8] { scans.flat_map(scan => line_of(scan) + ['\n']) }
+
+proof fn names_are_plain(keys: [Key]) {
+  claim every byte in names_of(keys) { byte is 'R' | 'C' | '0'..='9' | ' ' }
+}
+
+proof fn line_splits(scan: Scan) {
+  claim line_of(scan).cut(':').0 == title_of(scan)
+  claim line_of(scan).cut(':').1 == some([' '] + reading_of(scan))
+  claim (reading_of(scan) == "nothing".bytes) == scan.read.is_empty()
+  claim not line_of(scan).has('\n') and not line_of(scan).has('[')
+
+  names_are_plain(scan.read)
+}
+
+proof fn file_splits(scans: [Scan]) {
+  require not scans.is_empty()
+  claim file_of(scans).cut('\n').0 == line_of(scans[0])
+  claim file_of(scans).cut('\n').1 == some(file_of(scans[1..]))
+
+  line_splits(scans[0])
+  prove file_of(scans) == line_of(scans[0]) + ['\n'] + file_of(scans[1..])
 }

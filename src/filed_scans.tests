@@ -1,6 +1,18 @@
-import ./circuit { Circuit, key }
+import ./circuit { Circuit, grid, key }
 import ./limit { fit }
-import ./report { scans_text }
+
+test "each scan is a line of the crossings that read" {
+  circuit = Circuit("11/10", [:rows_touch(0, 1), :pad_lifted(key(1, 0))])
+  expect scans_text(circuit.scans())
+    == "idle: nothing\npress R1C1: R1C1 R2C1\npress R1C2: R1C2 R2C2\npress R2C1: nothing\n"
+      + "idle: nothing\n"
+}
+
+test "a scan of a large board names every crossing that read" {
+  named = List.filled_by(40, at => "R100C{at + 1}").join(" ")
+  bits = grid(("0".repeat(40) + "/").repeat(99) + "1".repeat(40))
+  expect scans_text([Scan { pressed: none, read: bits.keys() }]) == "idle: {named}\n"
+}
 
 fn refusal(text: Str) -> Text {
   _ = parse_scans(text) catch e { return e.reason }

@@ -1,9 +1,8 @@
-// Words a board's report and its scans.
+// Words a board's report.
 import ./board_map { BoardMap }
 import ./diagnosis { Fault }
 import ./opens { Break, Trace }
-import ./scan { Key, Scan }
-import ./scans_format { file_of, line_of }
+import ./scan { Key }
 
 // The verdict comes first, so that it's still there if the report is cut.
 pub fn report_text(serial: Str, faults: [Fault], map: BoardMap? = none) -> Text {
@@ -43,22 +42,6 @@ fn heading(serial: Str, count: Size) -> Text {
 }
 
 fn fault_line(fault: Fault, map: BoardMap?) -> Text { "  {describe(fault, map)}\n" }
-
-// One line for each scan, with the crossings that read. A map never changes these.
-pub fn scans_text(scans: [Scan]) -> Text {
-  claim result.bytes == file_of(scans)
-
-  var text = ""
-  for scan in scans { text.add(scan_line(scan)) }
-  text
-}
-
-pub fn scan_line(scan: Scan) -> Text {
-  claim result.bytes == line_of(scan) + ['\n']
-
-  title = if scan.pressed is some(key) { "press {key.name()}" } else { "idle" }
-  "{title}: {if scan.read.is_empty() { "nothing" } else { key_names(scan.read, none) }}\n"
-}
 
 fn describe(fault: Fault, map: BoardMap?) -> Text {
   match fault {

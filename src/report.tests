@@ -1,4 +1,4 @@
-import ./circuit { Circuit, grid, key }
+import ./circuit { key }
 import ./sample_map { pad }
 
 expect report_text("KB-1", []) == "PASS KB-1\n"
@@ -49,13 +49,6 @@ test "with a map, keys have their labels, and rows and columns keep their number
   ]
 }
 
-test "each scan is a line of the crossings that read" {
-  circuit = Circuit("11/10", [:rows_touch(0, 1), :pad_lifted(key(1, 0))])
-  expect scans_text(circuit.scans())
-    == "idle: nothing\npress R1C1: R1C1 R2C1\npress R1C2: R1C2 R2C2\npress R2C1: nothing\n"
-      + "idle: nothing\n"
-}
-
 test "a fault on a large board names every one of its rows, columns or keys" {
   traces: List<Size> = List.filled_by(40, at => at)
   keys = traces.map(column => key(99, column))
@@ -75,7 +68,4 @@ test "a fault on a large board names every one of its rows, columns or keys" {
     "  open trace: row 100 doesn't reach {named}",
     "  stuck switch: at least one of {named}, which a short makes read alike",
   ]
-
-  bits = grid(("0".repeat(40) + "/").repeat(99) + "1".repeat(40))
-  expect scans_text([Scan { pressed: none, read: bits.keys() }]) == "idle: {named}\n"
 }

@@ -1,10 +1,11 @@
 // Runs a shift: tests each board, files its report, and only then lets it go.
 import ./board_map { BoardMap }
 import ./diagnosis { diagnose }
+import ./filed_scans { scans_text }
 import ./filer { Filer }
 import ./fixture { Board, Fixture, Verdict, no_answer }
 import ./limit { FileLimit, fit }
-import ./report { report_text, scans_text }
+import ./report { report_text }
 import ./scan { Key }
 import ./walk { walk }
 
