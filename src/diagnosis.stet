@@ -14,6 +14,8 @@ pub type Fault =
   | open(Open)
   | unexplained(at: Key)  // It reads when it shouldn't, and no other fault says why.
 
+type Axis = rows | columns
+
 // Which rows, and which columns, read as one.
 data Wiring { rows: Shorts, columns: Shorts }
 
@@ -22,7 +24,9 @@ fn Wiring.joins(self, a: Key, b: Key) -> Bool {
   @rows.joins(a.row, b.row) and @columns.joins(a.column, b.column)
 }
 
-// `keys` is every key of the board, by row and then column.
+// Echoes give the shorts, and silent keys give the opens. Whatever else reads is then a stuck
+// switch, a result of those shorts, or unexplained. `keys` is every key of the board, by row and
+// then column.
 pub fn diagnose(keys: [Key], scans: [Scan], map: BoardMap? = none) -> List<Fault> uses nothing {
   claim result.is_empty() == every scan in scans { scan.is_right() }
   claim every fault in result { is_backed(fault, distinct_symptoms(scans)) }
@@ -56,7 +60,7 @@ pub fn diagnose(keys: [Key], scans: [Scan], map: BoardMap? = none) -> List<Fault
   }
 
   symptoms = distinct_symptoms(scans)
-  wiring = Wiring { rows: row_shorts(symptoms), columns: column_shorts(symptoms) }
+  wiring = Wiring { rows: find_shorts(:rows, symptoms), columns: find_shorts(:columns, symptoms) }
   faults = wiring.rows.groups.map(rows => Fault.row_short(rows))
     + wiring.columns.groups.map(columns => Fault.column_short(columns))
     + open_faults(keys, symptoms, map)
@@ -119,34 +123,23 @@ fn repeats_idle(symptom: Symptom, closed: Set<Key>) -> Bool {
   }
 }
 
-fn row_shorts(symptoms: [Symptom]) -> Shorts {
-  claim result.groups.is_empty() == every symptom in symptoms { symptom is not :row_echo(_, _) }
-  claim every rows in result.groups { is_backed(:row_short(rows), symptoms) }
+fn find_shorts(axis: Axis, symptoms: [Symptom]) -> Shorts {
+  claim result.groups.is_empty()
+    == every symptom in symptoms { echoed_traces(axis, symptom) is none }
+  claim every traces in result.groups { is_one_short(axis, traces, symptoms) }
   claim every symptom in symptoms {
-    if symptom is :row_echo(a, b) { result.has_both(a.row, b.row) }
+    if echoed_traces(axis, symptom) is some((a, b)) { result.has_both(a, b) }
   }
 
-  Shorts.of(symptoms.filter_map(row_bridge))
+  Shorts.of(symptoms.filter_map(symptom => bridge(axis, symptom)))
 }
 
-fn column_shorts(symptoms: [Symptom]) -> Shorts {
-  claim result.groups.is_empty() == every symptom in symptoms { symptom is not :column_echo(_, _) }
-  claim every columns in result.groups { is_backed(:column_short(columns), symptoms) }
-  claim every symptom in symptoms {
-    if symptom is :column_echo(a, b) { result.has_both(a.column, b.column) }
+fn bridge(axis: Axis, symptom: Symptom) -> Bridge? {
+  match (axis, symptom) {
+    (:rows, :row_echo(pressed, at)) => Bridge { from: pressed.row, to: at.row }
+    (:columns, :column_echo(pressed, at)) => Bridge { from: pressed.column, to: at.column }
+    else => none
   }
-
-  Shorts.of(symptoms.filter_map(column_bridge))
-}
-
-fn row_bridge(symptom: Symptom) -> Bridge? {
-  :row_echo(pressed, at) = symptom else return none
-  Bridge { from: pressed.row, to: at.row }
-}
-
-fn column_bridge(symptom: Symptom) -> Bridge? {
-  :column_echo(pressed, at) = symptom else return none
-  Bridge { from: pressed.column, to: at.column }
 }
 
 fn open_faults(keys: [Key], symptoms: [Symptom], map: BoardMap?) -> List<Fault> {

@@ -7,20 +7,8 @@ part of diagnosis
 // The symptoms show the fault at the rows, columns or keys that it names.
 spec fn is_backed(fault: Fault, symptoms: [Symptom]) -> Bool {
   match fault {
-    :row_short(rows) => not rows.is_empty()
-      and every row in rows {
-        any symptom in symptoms {
-          symptom is :row_echo(a, b) and (a.row == row or b.row == row)
-        }
-      }
-      and are_one_row_short(rows, symptoms)
-    :column_short(columns) => not columns.is_empty()
-      and every column in columns {
-        any symptom in symptoms {
-          symptom is :column_echo(a, b) and (a.column == column or b.column == column)
-        }
-      }
-      and are_one_column_short(columns, symptoms)
+    :row_short(rows) => is_one_short(:rows, rows, symptoms)
+    :column_short(columns) => is_one_short(:columns, columns, symptoms)
     :stuck(suspects) => any key in suspects { symptoms.has(:closed(key)) }
     :open(
       :trace(trace, silent) | :broken(Break { trace, run: silent, .. })
@@ -33,20 +21,27 @@ spec fn is_backed(fault: Fault, symptoms: [Symptom]) -> Bool {
   }
 }
 
-// However these rows are split in two, an echo crosses the split. So they aren't separate shorts.
-spec fn are_one_row_short(rows: [Size], symptoms: [Symptom]) -> Bool {
-  every side: List<Size> {
-    is_unsplit(rows, side) or any symptom in symptoms {
-      symptom is :row_echo(a, b) and side.has(a.row) != side.has(b.row)
+// Each of these traces has an echo. And however they're split in two, an echo crosses the split, so
+// they aren't separate shorts.
+spec fn is_one_short(axis: Axis, traces: [Size], symptoms: [Symptom]) -> Bool {
+  not traces.is_empty()
+    and every trace in traces {
+      any symptom in symptoms {
+        echoed_traces(axis, symptom) is some((a, b)) and (a == trace or b == trace)
+      }
     }
-  }
+    and every side: List<Size> {
+      is_unsplit(traces, side) or any symptom in symptoms {
+        echoed_traces(axis, symptom) is some((a, b)) and side.has(a) != side.has(b)
+      }
+    }
 }
 
-spec fn are_one_column_short(columns: [Size], symptoms: [Symptom]) -> Bool {
-  every side: List<Size> {
-    is_unsplit(columns, side) or any symptom in symptoms {
-      symptom is :column_echo(a, b) and side.has(a.column) != side.has(b.column)
-    }
+// The two rows of a row echo, or the two columns of a column echo.
+spec fn echoed_traces(axis: Axis, symptom: Symptom) -> (Size, Size)? {
+  match axis {
+    :rows => if symptom is :row_echo(a, b) { (a.row, b.row) } else { none }
+    :columns => if symptom is :column_echo(a, b) { (a.column, b.column) } else { none }
   }
 }
 
