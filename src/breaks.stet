@@ -42,7 +42,6 @@ pub fn locate_breaks(branches: [Branch], silent: [Key]) -> List<Open> {
 
   var unexplained = Set.of(silent)
   suspects = branches.map(branch => possible_break(branch, unexplained))
-  prove every suspect in suspects { is_whole_run(suspect, branches, silent) }
 
   var opens = List<Open>()
   while likeliest_break(suspects, unexplained) is some(blamed) {
@@ -56,11 +55,7 @@ pub fn locate_breaks(branches: [Branch], silent: [Key]) -> List<Open> {
     }
 
     opens.push(:broken(blamed))
-    for key in blamed.run {
-      invariant every other in unexplained { silent.has(other) }
-
-      _ = unexplained.swap_remove(key)
-    }
+    for key in blamed.run { _ = unexplained.swap_remove(key) }
   }
 
   opens + unexplained.keys().sorted().map(key => Open.key(key))

@@ -72,13 +72,14 @@ pub fn diagnose(keys: [Key], scans: [Scan], map: BoardMap? = none) -> List<Fault
     }
   }
 
-  // Each symptom reaches the faults, and each wrong bit is a symptom.
+  // Every short in the wiring is among the faults, on both axes.
   prove every rows in wiring.rows.groups { faults.has(:row_short(rows)) }
   prove every columns in wiring.columns.groups { faults.has(:column_short(columns)) }
   prove every a: Key, b: Key {
     if wiring.joins(a, b) { names_shorts_between(faults, a, b) }
   }
 
+  // So each symptom reaches the faults, and each wrong bit is a symptom.
   prove every symptom in symptoms { accounts_for_symptom(symptom, faults, keys) }
   prove every scan in scans {
     every at: Key {
