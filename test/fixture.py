@@ -1,5 +1,5 @@
 """A simulated fixture that speaks the real protocol. `python3 test/fixture.py PORT` serves one
-shift of sample boards."""
+shift of sample boards, and `python3 test/fixture.py PORT pad` one of README.md's demo pad."""
 import socket
 import sys
 from dataclasses import dataclass, field
@@ -32,6 +32,8 @@ SAMPLES = [
     Board("KB-1002", joined_rows={2, 3}, stuck={(5, 7)}),
     Board("KB-1003", joined_columns={4, 5}, cut_off={(1, 12), (1, 13), (1, 14)}),
 ]
+
+PADS = [Board("P-1", "1111/1111/1111", cut_off={(1, 2), (2, 1), (2, 2)})]
 
 
 def listen(port):
@@ -66,4 +68,4 @@ def serve(listener, boards, on_release=lambda serial, verdict: None):
 
 
 if __name__ == "__main__":
-    serve(listen(int(sys.argv[1])), SAMPLES)
+    serve(listen(int(sys.argv[1])), PADS if sys.argv[2:] == ["pad"] else SAMPLES)

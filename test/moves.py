@@ -1,7 +1,8 @@
 #!/usr/bin/env python3
 """Runs the built program, $PROGRAM, while a job moves its reports away as fast as it can.
 
-On an overloaded machine, a file can very rarely go astray as README.md's Limits describe."""
+Some of these jobs don't skip the shift's two names. So on an overloaded machine, a file can very rarely
+go astray as README.md's Limits describe."""
 import contextlib
 import itertools
 import multiprocessing
